@@ -1,0 +1,17 @@
+# Notes
+
+## Open questions
+SPEC.md leaves these open. Each has the answer that the package gives today.
+
+- **How do characters move?** A map is four-way or eight-way. A straight step costs 10 times the cost
+  of the tile that it enters, and a diagonal one 14 times. Whole numbers keep ties exact.
+- **May a diagonal step cut a corner?** No. Both tiles that it passes between have to be open.
+- **May a run wrap around from a row's end to its start?** No. A run is one unbroken stretch of the
+  order, and "fewest" is among such rows. Wrapping could save at most one run in a row.
+
+## Rules that must always hold
+1. A character that follows the stored moves reaches its goal, at the lowest possible cost.
+2. No move leads into a wall, across a wall's corner or off the map.
+3. An unreachable goal is reported before any step is taken, and a reachable one never is.
+4. Each row has the fewest runs possible for the chosen order of destinations.
+5. A step at play time is one binary search in one row. It searches no map and allocates nothing.
