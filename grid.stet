@@ -1,0 +1,121 @@
+// A fixed tile map, and the rules for moving on it.
+
+// A destination's number has to fit in the 29 bits that a packed run has for it.
+pub const max_tiles = 1 << 29
+
+// The cost of a tile that can't be entered.
+pub const wall: u8 = 0
+
+// x counts from the left and y from the top, both from 0.
+pub data Cell { x: Int, y: Int }
+
+Cell is Shown {
+  fn text(self) -> Text { "({@x}, {@y})" }
+}
+
+// A step costs its direction's length times the cost of the tile that it enters. The straight
+// directions come first, so that a four-way map uses just the first four.
+pub table Direction | dx: Int | dy: Int | length: Int {
+  north             | 0       | -1      | 10
+  east              | 1       | 0       | 10
+  south             | 0       | 1       | 10
+  west              | -1      | 0       | 10
+  north_east        | 1       | -1      | 14
+  south_east        | 1       | 1       | 14
+  south_west        | -1      | 1       | 14
+  north_west        | -1      | -1      | 14
+}
+
+pub table Movement | direction_count: Int {
+  four_way         | 4
+  eight_way        | 8
+}
+
+pub type BadGrid = bad_size | wrong_tile_count | uneven_line(Int) | unknown_tile(Cell)
+
+BadGrid is Shown {
+  fn text(self) -> Text {
+    match self {
+      :bad_size => "a map needs between 1 and {max_tiles} tiles"
+      :wrong_tile_count => "a map needs exactly one cost for each tile"
+      :uneven_line(y) => "the line at y = {y} isn't as long as the first"
+      :unknown_tile(cell) => "the tile at {cell} isn't '#', '.' or a digit from 1 to 9"
+    }
+  }
+}
+
+type Side = Int where 1 <= it <= max_tiles
+
+pub type Grid {
+  pub readonly width: Side,
+  pub readonly height: Side,
+  pub readonly costs: List<u8>,
+  pub readonly movement: Movement,
+} where costs.size == width * height and costs.size <= max_tiles
+
+// Takes the cost of each tile, line by line from the top. A cost of 0 is a wall.
+pub fn Grid.new(width: Int, height: Int, take costs: List<u8>, movement: Movement) -> Grid
+    fails BadGrid {
+  if not (1 <= width <= max_tiles and 1 <= height <= max_tiles) { fail BadGrid.bad_size }
+  if width * height > max_tiles { fail BadGrid.bad_size }
+  if costs.size != width * height { fail BadGrid.wrong_tile_count }
+  Grid { width, height, costs, movement }
+}
+
+// Reads a picture in which '#' is a wall, '.' costs 1, and a digit from 1 to 9 costs that much.
+pub fn Grid.parse(picture: Str, movement: Movement) -> Grid fails BadGrid {
+  lines = picture.lines()
+  top = lines.first() else fail BadGrid.bad_size
+  var costs = List<u8>()
+  for y, line in lines {
+    for x, symbol in line.bytes {
+      costs.push(symbol_cost(symbol) else fail BadGrid.unknown_tile(Cell { x, y }))
+    }
+
+    if line.size != top.size { fail BadGrid.uneven_line(y) }
+  }
+
+  Grid.new(top.size, lines.size, costs, movement)
+}
+
+fn symbol_cost(symbol: u8) -> u8? {
+  match symbol {
+    '#' => wall
+    '.' => 1
+    '1'..='9' => symbol - '0'
+    else => none
+  }
+}
+
+// Returns the cell's index in `costs`, or none if it's off the map.
+pub fn Grid.tile_at(self, cell: Cell) -> Size? {
+  if 0 <= cell.x < @width and 0 <= cell.y < @height { cell.y * @width + cell.x } else { none }
+}
+
+// Returns the cell whose index in `costs` is `tile`.
+pub fn Grid.cell_at(self, tile: Size) -> Cell {
+  require tile < @costs.size
+
+  Cell { x: tile % @width, y: tile / @width }
+}
+
+// Whether the cell is on the map, and isn't a wall.
+pub fn Grid.is_open(self, cell: Cell) -> Bool {
+  @tile_at(cell) is some(tile) and @costs[tile] != wall
+}
+
+// Returns the cost of one step, or none if the step isn't allowed.
+pub fn Grid.step_cost(self, from: Cell, direction: Direction) -> Int? {
+  if Int(direction) >= @movement.direction_count or not @is_open(from) { return none }
+  to = from.moved(direction)
+
+  // A diagonal step passes between these two cells. For a straight one, they're its own two ends.
+  is_clear = @is_open(Cell { x: to.x, y: from.y }) and @is_open(Cell { x: from.x, y: to.y })
+  if not is_clear or not @is_open(to) { return none }
+  direction.length * Int(@costs[to.y * @width + to.x])
+}
+
+// Returns the next cell in a direction, whether or not it's open.
+pub fn Cell.moved(self, direction: Direction) -> Cell {
+  Cell { x: @x + direction.dx, y: @y + direction.dy }
+}
