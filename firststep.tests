@@ -1,0 +1,88 @@
+import random
+import ./model
+
+fn table_of(picture: Str, movement: Movement) -> Table {
+  Table.build(Grid.parse(picture, movement))
+}
+
+fn at(x: Int, y: Int) -> Cell { Cell { x, y } }
+
+test "a character goes around ground that's dearer than the detour" {
+  expect table_of(".4.\n...", :four_way).next_step(at(0, 0), at(2, 0)) == :move(:south)
+  expect table_of(".2.\n...", :four_way).next_step(at(0, 0), at(2, 0)) == :move(:east)
+  expect table_of(".2.\n...", :eight_way).next_step(at(0, 0), at(2, 0)) == :move(:south_east)
+}
+
+test "a character on its goal has arrived, even if it's walled in" {
+  expect table_of(each("..", ".#", "."), :eight_way).next_step(at(0, 0), at(0, 0)) == :arrived
+}
+
+test "there's no route to or from another region, a wall or a cell off the map" {
+  paths = table_of("..#\n##.", :eight_way)
+  other =
+    each(at(2, 1), at(2, 0), at(3, 0), at(-1, 1), at(0, 2), at(Int.min_value(), Int.max_value()))
+  expect paths.next_step(at(1, 0), other) == :unreachable
+  expect paths.next_step(other, at(1, 0)) == :unreachable
+  expect table_of("#", :four_way).next_step(at(0, 0), at(0, 0)) == :unreachable
+}
+
+test "a corridor needs one run for each way out of a tile" {
+  expect table_of(".....\n####.\n.....", :eight_way).run_count() == 2 * 9 + 2
+}
+
+// Follows the stored moves by the model's rules, and returns what they cost.
+fn walked_cost(paths: Table, from: Size, goal: Size) -> Int {
+  var tile = from, total = 0
+  for _ in 0..paths.grid.costs.size {
+    match paths.next_step(paths.grid.cell_at(tile), paths.grid.cell_at(goal)) {
+      :move(direction) => {
+        move = model.try_move(paths.grid, tile, Int(direction)) else panic("a forbidden move")
+        (tile, total) = (move.to, total + move.cost)
+      }
+      :arrived => return if tile == goal { total } else { panic("it stopped short of its goal") }
+      :unreachable => return if tile == from { model.no_route } else { panic("it gave up midway") }
+    }
+  }
+
+  panic("it's going in circles")
+}
+
+fn expect_every_rule(grid: Grid) {
+  paths = Table.build(grid)
+  lowest = model.lowest_costs(grid)
+  for from in 0..grid.costs.size {
+    for goal in 0..grid.costs.size { expect walked_cost(paths, from, goal) == lowest[from][goal] }
+  }
+
+  for tiles in Order.of(grid).regions {
+    for from in tiles {
+      expect paths.row(from).size == model.fewest_runs(grid, lowest, from, tiles)
+    }
+  }
+}
+
+test "every map of 3 by 3 walls and floors obeys the rules" {
+  movement = each(Movement.all)
+  for floors in 0..1 << 9 {
+    expect_every_rule(Grid.new(3, 3, List.filled_by(9, i => u8((floors >> i) & 1)), movement))
+  }
+}
+
+// A map's costs are drawn from one of these. Few different costs make many ties.
+const palettes: List<List<u8>> = [
+  [1],
+  [0, 1, 1, 1, 1, 1],
+  [0, 1, 1],
+  [0, 1, 1, 2, 2, 3],
+  [5, 7],
+  [0, 1, 1, 254, 255],
+]
+
+type Side = Int where 1 <= it <= 10
+
+test "random maps obey the rules" (width: Side, height: Side, movement: Movement, seed: Int) {
+  var rng = random.new(seed)
+  palette = palettes[rng.below(palettes.size)]
+  costs = List.filled_by(width * height, _ => palette[rng.below(palette.size)])
+  expect_every_rule(Grid.new(width, height, costs, movement))
+}

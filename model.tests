@@ -1,0 +1,70 @@
+// A slow model of the rules, written from SPEC.md and NOTES.md. It calls none of the package's
+// code.
+
+import ./grid { Grid }
+
+pub const no_route = 1 << 60
+
+// North, east, south and west, and then the diagonals clockwise from north-east.
+const offsets = [(0, -1), (1, 0), (0, 1), (-1, 0), (1, -1), (1, 1), (-1, 1), (-1, -1)]
+
+pub data Move { to: Int, cost: Int }
+
+fn cost_at(grid: Grid, x: Int, y: Int) -> Int {
+  if 0 <= x < grid.width and 0 <= y < grid.height { grid.costs[y * grid.width + x] } else { 0 }
+}
+
+// Returns where a move from a tile leads and what it costs, or none if it isn't allowed.
+pub fn try_move(grid: Grid, tile: Int, direction: Int) -> Move? {
+  (x, y) = (tile % grid.width, tile / grid.width)
+  (dx, dy) = offsets[direction]
+  cost = cost_at(grid, x + dx, y + dy)
+  if cost_at(grid, x, y) == 0 or cost == 0 { return none }
+  to = tile + dy * grid.width + dx
+  if dx == 0 or dy == 0 { return Move { to, cost: 10 * cost } }
+  if grid.movement is :four_way { return none }
+  if cost_at(grid, x + dx, y) == 0 or cost_at(grid, x, y + dy) == 0 { return none }
+  Move { to, cost: 14 * cost }
+}
+
+// Returns the lowest cost between each pair of tiles, by the Floyd-Warshall algorithm.
+pub fn lowest_costs(grid: Grid) -> List<List<Int>> {
+  size = grid.costs.size
+  var lowest = List.filled(size, List.filled(size, no_route))
+  for from in 0..size {
+    if grid.costs[from] != 0 { lowest[from][from] = 0 }
+    for direction in 0..8 {
+      if try_move(grid, from, direction) is some(move) { lowest[from][move.to] = move.cost }
+    }
+  }
+
+  for via in 0..size {
+    for from in 0..size {
+      for to in 0..size {
+        lowest[from][to] = min(lowest[from][to], lowest[from][via] + lowest[via][to])
+      }
+    }
+  }
+
+  lowest
+}
+
+// Returns the fewest runs that give each destination a best move. It weighs every way to choose the
+// moves, and so doesn't share the package's belief that each run should be as long as it can.
+pub fn fewest_runs(grid: Grid, lowest: [List<Int>], from: Int, destinations: [u32]) -> Int {
+  if destinations.all(to => to == from) { return 0 }
+
+  // For each direction, the fewest runs so far if the last one has that direction.
+  var fewest = List.filled(8, 1)
+  for to in destinations {
+    if to == from { continue }
+    with_new_run = (fewest.min() else panic("there are eight")) + 1
+    for direction in 0..8 {
+      is_best = try_move(grid, from, direction) is some(move)
+        and move.cost + lowest[move.to][to] == lowest[from][to]
+      fewest[direction] = if is_best { min(fewest[direction], with_new_run) } else { no_route }
+    }
+  }
+
+  fewest.min() else panic("there are eight")
+}
