@@ -19,6 +19,9 @@ pub type Movement = grids.Movement
 
 pub type Step = move(Direction) | arrived | unreachable
 
+// `cells` are the ones that are entered, so they end with the goal and leave out the start.
+pub data Route { cells: List<Cell>, cost: Int }
+
 // A tile's row is runs[row_starts[tile]..row_starts[tile + 1]]. It only covers the tile's own
 // region, and it's empty for a wall or a tile that has no way out.
 pub type Table {
@@ -26,7 +29,7 @@ pub type Table {
   places: List<Place>,
   row_starts: List<Size>,
   runs: List<Run>,
-}
+} where places.size == grid.costs.size and row_starts.size == places.size + 1
 
 // The time that this takes grows with the square of the number of tiles in a region.
 pub fn Table.build(take grid: Grid) -> Table {
@@ -47,6 +50,8 @@ pub fn Table.build(take grid: Grid) -> Table {
 
 // Returns the first move of a cheapest route. No route starts or ends in a wall or off the map.
 pub fn Table.next_step(self, from: Cell, goal: Cell) -> Step {
+  claim (result is :unreachable) == not @can_reach(from, goal)
+  claim (result is :arrived) == (from == goal and @can_reach(from, goal))
   claim never allocates
   claim terminates
 
@@ -58,7 +63,35 @@ pub fn Table.next_step(self, from: Cell, goal: Cell) -> Step {
   :move(runs.look_up(@row(from_tile), place.rank))
 }
 
+// Whether there's a route. This takes constant time, and reads no row.
+pub fn Table.can_reach(self, from: Cell, goal: Cell) -> Bool {
+  @region_at(from) is some(region) and @region_at(goal) == region
+}
+
+// Follows the stored moves all the way, or returns none if the goal is unreachable.
+pub fn Table.route(self, from: Cell, goal: Cell) -> Route? {
+  var route = Route { cells: [], cost: 0 }, cell = from
+  for _ in 0..@grid.costs.size {
+    match @next_step(cell, goal) {
+      :unreachable => return none
+      :arrived => return route
+      :move(direction) => {
+        route.cost += @grid.step_cost(cell, direction) else panic("a stored move is allowed")
+        cell = cell.moved(direction)
+        route.cells.push(cell)
+      }
+    }
+  }
+
+  panic("a cheapest route enters no tile twice")
+}
+
 // The number of runs in all the rows. Each takes four bytes.
 pub fn Table.run_count(self) -> Size { @runs.size }
+
+fn Table.region_at(self, cell: Cell) -> u32? {
+  region = @places[try @grid.tile_at(cell)].region
+  if region == no_region { none } else { region }
+}
 
 fn Table.row(self, tile: Size) -> [Run] { @runs[@row_starts[tile]..@row_starts[tile + 1]] }

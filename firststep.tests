@@ -23,11 +23,24 @@ test "there's no route to or from another region, a wall or a cell off the map" 
     each(at(2, 1), at(2, 0), at(3, 0), at(-1, 1), at(0, 2), at(Int.min_value(), Int.max_value()))
   expect paths.next_step(at(1, 0), other) == :unreachable
   expect paths.next_step(other, at(1, 0)) == :unreachable
+  expect not paths.can_reach(at(1, 0), other) and not paths.can_reach(other, at(1, 0))
   expect table_of("#", :four_way).next_step(at(0, 0), at(0, 0)) == :unreachable
 }
 
 test "a corridor needs one run for each way out of a tile" {
   expect table_of(".....\n####.\n.....", :eight_way).run_count() == 2 * 9 + 2
+}
+
+test "a route lists the cells that it enters, and their cost" {
+  paths = table_of(".#3#.\n2..##", :eight_way)
+  expect paths.route(at(0, 0), at(2, 0))
+    == Route { cells: [at(0, 1), at(1, 1), at(2, 1), at(2, 0)], cost: 70 }
+  expect paths.route(at(0, 0), at(0, 0)) == Route { cells: [], cost: 0 }
+  expect paths.route(at(0, 0), at(4, 0)) is none
+}
+
+test "a route may cross every tile" {
+  expect table_of("....", :four_way).route(at(0, 0), at(3, 0))?.cost == 30
 }
 
 // Follows the stored moves by the model's rules, and returns what they cost.
@@ -51,7 +64,11 @@ fn expect_every_rule(grid: Grid) {
   paths = Table.build(grid)
   lowest = model.lowest_costs(grid)
   for from in 0..grid.costs.size {
-    for goal in 0..grid.costs.size { expect walked_cost(paths, from, goal) == lowest[from][goal] }
+    for goal in 0..grid.costs.size {
+      expect walked_cost(paths, from, goal) == lowest[from][goal]
+      expect paths.can_reach(grid.cell_at(from), grid.cell_at(goal))
+        == (lowest[from][goal] != model.no_route)
+    }
   }
 
   for tiles in Order.of(grid).regions {
