@@ -8,7 +8,10 @@ import ./order { Place }
 // cost. That never improves a route, so a search doesn't have to test for it.
 pub data Node { neighbors: [u32; 8], costs: [u16; 8] }
 
+pub const min_step_cost = 10
 pub const max_step_cost = 14 * 255
+
+expect Direction.all.all(way => min_step_cost <= way.length and way.length * 255 <= max_step_cost)
 
 // `tiles` lists the region's tiles by rank.
 pub fn nodes_of(grid: Grid, tiles: [u32], places: [Place]) -> List<Node> {

@@ -48,22 +48,3 @@ spec fn covers(row: [Run], i: Int, rank: Int) -> Bool {
     and start_of(row[i]) <= rank
     and (i == row.size - 1 or rank < start_of(row[i + 1]))
 }
-
-// Returns the row with the fewest runs that gives each destination one of its best moves.
-//
-// A run goes on for as long as some move is best for all of it. Ending it sooner couldn't help,
-// since that only leaves more for the other runs to cover.
-pub fn compress(best: [MoveSet]) -> List<Run> {
-  var row = List<Run>(), start = 0, common = any_move
-  for rank, moves in best {
-    if common & moves == 0 {
-      row.push(pack(start, Direction.all[common.trailing_zeros()]))
-      (start, common) = (rank, any_move)
-    }
-
-    common &= moves
-  }
-
-  row.push(pack(start, Direction.all[common.trailing_zeros()]))
-  row
-}
