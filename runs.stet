@@ -34,6 +34,11 @@ pub fn look_up(row: [Run], rank: Rank) -> Direction {
     }
   }
 
+  // A long row is seldom in the cache, and the search would otherwise wait for one miss at a time.
+  if row.size > 32 {
+    for eighth in 0..8 { row.prefetch(row.size * (2 * eighth + 1) / 16) }
+  }
+
   direction_of(row[row.partition_point(run => start_of(run) <= rank) - 1])
 }
 
