@@ -5,6 +5,11 @@
 
 pub module
 
+part saving
+
+import arrays
+import crc
+import cursor
 import ./graph
 import ./grid as grids
 import ./order { Order, Place, no_region }

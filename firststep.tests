@@ -1,3 +1,4 @@
+import crc
 import random
 import ./model
 
@@ -62,6 +63,7 @@ fn walked_cost(paths: Table, from: Size, goal: Size) -> Int {
 
 fn expect_every_rule(grid: Grid) {
   paths = Table.build(grid)
+  expect Table.from_bytes(paths.to_bytes()) == paths
   lowest = model.lowest_costs(grid)
   for from in 0..grid.costs.size {
     for goal in 0..grid.costs.size {
@@ -102,4 +104,88 @@ test "random maps obey the rules" (width: Side, height: Side, movement: Movement
   palette = palettes[rng.below(palettes.size)]
   costs = List.filled_by(width * height, _ => palette[rng.below(palette.size)])
   expect_every_rule(Grid.new(width, height, costs, movement))
+}
+
+// The bytes of a table for the map below, with any rows and a correct checksum.
+const corner = "..\n#."
+
+fn corner_bytes(rows: [List<Run>]) -> List<u8> {
+  var bytes = concat(["1STP", [1, 4], [2, 0, 0, 0], [2, 0, 0, 0], [1, 1, 0, 1]])
+  for row in rows {
+    bytes.put_le32(u32(row.size))
+    for run in row { bytes.put_le32(run) }
+  }
+
+  with_checksum(bytes)
+}
+
+fn with_checksum(take bytes: List<u8>) -> List<u8> {
+  bytes.put_le32(crc.crc32(0, bytes))
+  bytes
+}
+
+test "the saved format, worked by hand" {
+  // The middle tile goes west from rank 0, and south from rank 2.
+  bytes = corner_bytes([[0b001], [0b011, 0b10_010], [], [0b000]])
+  expect table_of(corner, :four_way).to_bytes() == bytes
+  expect bytes.le32(bytes.size - 4) == 0x6ce54cd8
+  expect Table.from_bytes(bytes).next_step(at(1, 0), at(1, 1)) == :move(:south)
+}
+
+// If this fails, tables that were saved before would steer wrongly, so raise `format_version`.
+test "the order of destinations is the one that saved tables assume" {
+  grid = Grid.parse(".....#\n.##...\n...#..\n#....#\n..#...", :eight_way)
+  expect Order.of(grid).regions
+    == [[0, 6, 1, 2, 3, 9, 12, 13, 19, 20, 21, 14, 27, 25, 24, 28, 29, 22, 16, 17, 11, 10, 4]]
+}
+
+test "bytes that are cut short, extended or changed anywhere are refused" {
+  bytes = table_of(".2.\n.#.", :eight_way).to_bytes()
+  expect Table.from_bytes(concat([bytes, [0]])) fails :damaged
+  for i in 0..bytes.size {
+    var changed = copy bytes
+    changed[i] ^= 2
+    match i {
+      0..=3 => expect Table.from_bytes(changed) fails :not_a_table
+      4 => expect Table.from_bytes(changed) fails :other_version(3)
+      else => expect Table.from_bytes(changed) fails :damaged
+    }
+  }
+
+  for size in 0..4 { expect Table.from_bytes(bytes[..size]) fails :not_a_table }
+  for size in 4..bytes.size { expect Table.from_bytes(bytes[..size]) fails :damaged }
+}
+
+test "a correct checksum doesn't excuse rows that can't be used" {
+  cases: List<List<List<Run>>> = [
+    [[0b010], [0b011, 0b10_010], [], [0]],      // A move leads into the wall.
+    [[0b001], [0b011, 0b10_010], [], []],       // An open tile has no runs.
+    [[0b001], [0b011, 0b10_010], [0], [0]],     // The wall has one.
+    [[0b001], [0b10_010], [], [0]],             // No run covers rank 0.
+    [[0b001], [0b011, 0b010], [], [0]],         // Two runs have the same start.
+    [[0b001], [0b011, 0b11_010], [], [0]],      // A run starts past the region's end.
+    [[0b001], [0b011, 0b10_010], []],           // A row is missing.
+    [[0b001], [0b011, 0b10_010], [], [0], []],  // There's a row too many.
+  ]
+
+  for rows in cases { expect Table.from_bytes(corner_bytes(rows)) fails :damaged }
+}
+
+test "a forged table that loads never steps into a wall" (position: u8, value: u8) {
+  bytes = table_of(".2.\n.#.", :eight_way).to_bytes()
+  var forged = copy bytes[..bytes.size - 4]
+  forged[Int(position) % forged.size] = value
+  paths = Table.from_bytes(with_checksum(forged)) catch _ { return }
+  for from in 0..paths.grid.costs.size {
+    for goal in 0..paths.grid.costs.size {
+      if paths.next_step(paths.grid.cell_at(from), paths.grid.cell_at(goal)) is :move(direction) {
+        expect model.try_move(paths.grid, from, Int(direction)) is not none
+      }
+    }
+  }
+}
+
+test "a huge size in the header is refused before anything is allocated" {
+  side: List<u8> = each([0xff, 0xff, 0xff, 0xff], [0, 0x40, 0, 0])
+  expect Table.from_bytes(with_checksum(concat(["1STP", [1, 8], side, side]))) fails :damaged
 }
