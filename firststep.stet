@@ -7,7 +7,6 @@ pub module
 
 part saving
 
-import arrays
 import crc
 import cursor
 import ./graph

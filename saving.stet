@@ -91,7 +91,7 @@ fn read_grid(edit input: cursor.Cursor) -> Grid {
 // Whether a row has exactly one move for each tile of its region, and all of them are allowed.
 fn is_usable(row: [Run], grid: Grid, cell: Cell, region_size: Size) -> Bool {
   if region_size <= 1 { return row.is_empty() }
-  is_allowed = arrays.map(Direction.all, direction => grid.step_cost(cell, direction) is not none)
+  is_allowed = Direction.all.map(direction => grid.step_cost(cell, direction) is not none)
   var previous = -1
   for run in row {
     start = runs.start_of(run)
