@@ -106,6 +106,18 @@ pub fn Grid.is_open(self, cell: Cell) -> Bool {
 
 // Returns the cost of one step, or none if the step isn't allowed.
 pub fn Grid.step_cost(self, from: Cell, direction: Direction) -> Int? {
+  // No allowed step touches a wall or leaves the map, even at a corner.
+  claim if result is not none {
+    every x in [from.x, from.x + direction.dx] {
+      every y in [from.y, from.y + direction.dy] {
+        0 <= x < @width and 0 <= y < @height and @costs[y * @width + x] != 0
+      }
+    }
+  }
+
+  // No step is free, or a cheapest route could go in circles.
+  claim if result is some(cost) { cost > 0 }
+
   if Int(direction) >= @movement.direction_count or not @is_open(from) { return none }
   to = from.moved(direction)
 
