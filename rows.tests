@@ -122,3 +122,15 @@ test "a sweep is exact with the widest batch, and with costs too high for a labe
   expect sweep.labels.map(labels => u8.wrap(labels[0])) == plain_best_moves(nodes, 0)
   expect sweep.labels.map(labels => u8.wrap(labels[1])) == plain_best_moves(nodes, far)
 }
+
+// Only a region of thousands of tiles has enough batches for `rows_of` to use a sweep twice.
+test "a sweep that's used again keeps nothing from its last batch" (movement: Movement, seed: Int) {
+  nodes = random_region(16, movement, seed)
+  var reused = Sweep.new(nodes.size)
+  for sources in batches_of(nodes) {
+    var fresh = Sweep.new(nodes.size)
+    fresh.run(nodes, sources)
+    reused.run(nodes, sources)
+    expect reused.labels == fresh.labels
+  }
+}
