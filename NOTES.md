@@ -15,3 +15,11 @@ SPEC.md leaves these open. Each has the answer that the package gives today.
 3. An unreachable goal is reported before any step is taken, and a reachable one never is.
 4. Each row has the fewest runs possible for the chosen order of destinations.
 5. A step at play time is one binary search in one row. It searches no map and allocates nothing.
+
+## Other rules
+- A start or a goal that's in a wall or off the map is unreachable, even if the two are the same cell.
+- A row only covers its own region. The row of a wall, or of a tile with no way out, has no runs.
+- Where several moves are equally good, the table gives whichever makes its row shortest, so a route
+  needn't be the straightest of the cheapest ones. The same map always gives the same moves.
+- A map has from 1 to 2^29 tiles, since a packed run has 29 bits for its start.
+- A table that was saved in another version of the format is refused, and has to be built again.
