@@ -3,7 +3,7 @@
 import firststep { Grid, Movement }
 import random { Rng }
 
-pub type Kind = open | forest | rooms | caves | maze | swamp | noise
+pub type Kind = open | forest | rooms | caves | maze | swamp | patches | noise
 
 pub fn generate(kind: Kind, side: Size, movement: Movement) -> Grid {
   var rng = random.new(1)
@@ -14,6 +14,7 @@ pub fn generate(kind: Kind, side: Size, movement: Movement) -> Grid {
     :caves => blobs(side, 0.54, edit rng).map(is_inside => u8(Int(is_inside)))
     :maze => maze(side, edit rng)
     :swamp => blobs(side, 0.5, edit rng).map(is_inside => if is_inside { u8(1) } else { 3 })
+    :patches => patches(side, edit rng)
     :noise => List.filled_by(side * side, _ => u8(rng.between(1, 255)))
   }
 
@@ -54,6 +55,24 @@ fn blobs(side: Size, density: F64, edit rng: Rng) -> List<Bool> {
   }
 
   tiles
+}
+
+// Grass, with round patches of ground that costs 2, 3 or 5 times as much.
+fn patches(side: Size, edit rng: Rng) -> List<u8> {
+  var costs = List.filled(side * side, u8(1))
+  for _ in 0..side * side / 250 {
+    (center_x, center_y, radius) = (rng.below(side), rng.below(side), rng.between(3, 12))
+    cost = [u8(2), 3, 5][rng.below(3)]
+    for y in max(center_y - radius, 0)..min(center_y + radius + 1, side) {
+      for x in max(center_x - radius, 0)..min(center_x + radius + 1, side) {
+        if (x - center_x).pow(2) + (y - center_y).pow(2) <= radius.pow(2) {
+          costs[y * side + x] = cost
+        }
+      }
+    }
+  }
+
+  costs
 }
 
 // Corridors of one tile's width, with exactly one way between any two places.
