@@ -1,7 +1,8 @@
 // A slow model of the rules, written from SPEC.md and NOTES.md. It calls none of the package's
 // code.
 
-import ./grid { Grid }
+import random { Rng }
+import ./grid { Grid, Movement }
 
 pub const no_route = 1 << 60
 
@@ -67,4 +68,26 @@ pub fn fewest_runs(grid: Grid, lowest: [List<Int>], from: Int, destinations: [u3
   }
 
   fewest.min() else panic("there are eight")
+}
+
+// A map's costs are drawn from one of these. Few different costs make many ties.
+const palettes: List<List<u8>> = [
+  [1],
+  [0, 1, 1, 1, 1, 1],
+  [0, 1, 1],
+  [0, 1, 1, 2, 2, 3],
+  [5, 7],
+  [0, 1, 1, 254, 255],
+  [1, 1, 255],
+  [0, 9, 254, 255],
+]
+
+pub fn random_grid(width: Size, height: Size, movement: Movement, edit rng: Rng) -> Grid {
+  palette = palettes[rng.below(palettes.size)]
+  Grid.new(
+    width,
+    height,
+    List.filled_by(width * height, _ => palette[rng.below(palette.size)]),
+    movement,
+  )
 }
