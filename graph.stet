@@ -10,6 +10,14 @@ import ./parts { Part, Site }
 // cost. That never improves a route, so a search doesn't have to test for it.
 pub data Node { neighbors: [u32; 8], costs: [u16; 8] }
 
+// The direction that undoes each step. It's allowed whenever the step is.
+pub const opposite: [u8; 8] = [2, 3, 0, 1, 6, 7, 4, 5]
+
+expect Direction.all.all(way => {
+  back = Direction.all[opposite[Int(way)]]
+  (back.dx, back.dy) == (-way.dx, -way.dy)
+})
+
 // A Region counts costs in this unit, so that more of them fit in narrow lanes.
 const cost_unit = 2
 

@@ -1,0 +1,224 @@
+// What the sources in one part need to know about all the destinations in their region.
+//
+// Any route out of the part crosses its ring, which is the nodes just outside it. So the best moves
+// to a destination outside depend only on the costs to it from the ring, and only on the
+// differences between those. Destinations with the same differences share one pattern. The smaller
+// the part, the fewer patterns there are, and each half's can be worked out from the whole's.
+
+import ./atlas { Atlas }
+import ./graph { Node, Region }
+import ./matrix { Cost, Matrix, block_size, load_block, offer, offer_all, store_block }
+import ./parts
+import ./patterns { Patterns }
+
+// The destinations from rank `start` up to the next stretch's all have this row of an outlook.
+pub data Stretch { start: u32, row: u32 }
+
+// `costs` has a lane for each node of the ring. Its first rows are for the part's own nodes, in
+// turn, and the others are patterns.
+pub data Outlook<T> { ring: List<u32>, costs: Matrix<T>, row_count: Size, stretches: List<Stretch> }
+
+// This many rows are worked on at a time, so that they stay in the cache.
+pub const chunk_size = 64
+
+// Works out a part's outlook from scratch. `whole` is the region's atlas.
+pub fn Outlook.of<T: Cost>(part: Atlas<T>, whole: Atlas<T>, region: Region) -> Outlook<T> {
+  ring = ring_of(part, region.nodes)
+  size = part.end - part.start
+  var patterns = Patterns<T>.new(size, ring.size, region.nodes.size / 8)
+  var rows = List.filled(region.nodes.size, u32(0))
+  for i, rank in region.ranks[part.start..part.end] { rows[rank] = u32(i) }
+  if not ring.is_empty() {
+    var numbers = [u32(0); parts.max_leaf_size]
+    whole.spread(ring, (leaf, costs) => {
+      if part.has(leaf[0]) {
+        for i, node in leaf {
+          patterns.costs.row(node - part.start).copy_from(costs.row(i))
+        }
+      } else {
+        patterns.add_all(costs.items, costs.stride, edit numbers[..leaf.size])
+        for i, node in leaf { rows[region.ranks[node]] = numbers[i] }
+      }
+    })
+  }
+
+  stretches = joined_up(rows.size, rank => Stretch { start: u32(rank), row: rows[rank] })
+  Outlook { ring, row_count: patterns.row_count, costs: take patterns.costs, stretches }
+}
+
+// Lists the stretches that `stretch_at` gives, apart from each that has the row of the one before.
+inline fn joined_up(count: Size, stretch_at: fn(Size) -> Stretch) -> List<Stretch> {
+  var stretches = List.filled(count, Stretch { start: 0, row: 0 })
+  var kept: Size = 0
+  var previous = u32.max_value()
+  for i in 0..count {
+    stretch = stretch_at(i)
+    stretches[kept] = stretch
+    kept += Int(stretch.row != previous)
+    previous = stretch.row
+  }
+
+  stretches.truncate(kept)
+  stretches
+}
+
+// Lists a part's ring in the order of its neighbors inside. Each half then has one stretch of it,
+// or nearly so, which is quick to copy.
+fn ring_of<T>(part: Atlas<T>, nodes: [Node]) -> List<u32> {
+  var ring = Set<u32>()
+  for gate in part.border().sorted() {
+    for next in nodes[gate].neighbors {
+      if not part.has(next) { ring.add(next) }
+    }
+  }
+
+  ring.keys()
+}
+
+// Given the costs from some sources to each node of a part, returns those to each node of its ring,
+// by routes that only leave the part at their last step.
+pub simd fn exit_costs<T: Cost>(
+  part: Atlas<T>,
+  inside: Matrix<T>,
+  ring: [u32],
+  nodes: [Node],
+) -> Matrix<T> {
+  var exits = Matrix<T>.new(ring.size, inside.stride)
+  for row, exit in ring {
+    for direction, gate in nodes[exit].neighbors {
+      if part.has(gate) {
+        leg = T.of_int(nodes[gate].costs[graph.opposite[direction]])
+        offer(edit exits.row(row), inside.row(gate - part.start), leg)
+      }
+    }
+  }
+
+  exits
+}
+
+// Some lanes that are next to each other both in the row that they're from and in the one they go
+// to.
+data Piece { from: Size, to: Size, size: Size }
+
+// One half's outlook, while it's being made. Its ring is the `kept` pieces of the whole's ring, and
+// then the `added` piece of the seam. `rows` says what each of the whole's rows has become.
+data Half<T> {
+  first_row: Size,
+  size: Size,
+  ring: List<u32>,
+  kept: List<Piece>,
+  added: Piece,
+  patterns: Patterns<T>,
+  rows: List<u32>,
+}
+
+// Returns the outlook of each of a part's halves.
+pub fn Outlook.split<T: Cost>(take self, part: Atlas<T>, nodes: [Node]) -> List<Outlook<T>> {
+  var seam = List<u32>(), halves = List<Half<T>>()
+  for half in part.halves {
+    var ring = List<u32>(), kept = List<Piece>()
+    for lane, node in @ring {
+      if not nodes[node].neighbors.any(next => half.has(next)) { continue }
+      if edit kept.last() is some(piece) and piece.from + piece.size == lane {
+        piece.size += 1
+      } else {
+        kept.push(Piece { from: lane, to: ring.size, size: 1 })
+      }
+
+      ring.push(node)
+    }
+
+    across = ring_of(half, nodes).filter(node => part.has(node))
+    added = Piece { from: seam.size, to: ring.size, size: across.size }
+    seam.extend(across)
+    ring.extend(across)
+    size = half.end - half.start
+    patterns = Patterns<T>.new(size, ring.size, @row_count - size)
+    halves.push(Half {
+      first_row: half.start - part.start,
+      size,
+      ring,
+      kept,
+      added,
+      patterns,
+      rows: List.filled(@row_count, u32(0)),
+    })
+  }
+
+  // A route from the seam either stays in the part, or leaves by way of its ring.
+  inside = part.costs_from(seam)
+  exits = exit_costs(part, inside, @ring, nodes)
+  var from_seam = Matrix<T>.new(chunk_size + 1, seam.size)
+  var gathered =
+    Matrix<T>.new(chunk_size, max(halves[0].ring.size, halves[1].ring.size) + block_size)
+
+  // Pieces are copied in whole blocks, which may reach past the last row.
+  @costs.items.grow_by(block_size, T.no_route())
+  for side in 0..3 {
+    // The rows are those of the first half's nodes, then the second's, and then the patterns.
+    (first, last) = if halves.get(side) is some(half) {
+      (half.first_row, half.first_row + half.size)
+    } else {
+      (part.end - part.start, @row_count)
+    }
+
+    for start in first..last by chunk_size {
+      end = min(start + chunk_size, last)
+      edit costs = from_seam.rows(0, end - start)
+      if side < 2 { costs.copy_from(inside.rows(start, end)) } else { costs.fill(T.no_route()) }
+      offer_all(edit costs, exits.items, exits.stride, @costs.legs(start, 0))
+
+      for which, edit half in halves {
+        for piece in half.kept {
+          copy_piece(edit gathered, @costs.legs(start, 0), piece, end - start)
+        }
+
+        copy_piece(edit gathered, from_seam.legs(0, 0), half.added, end - start)
+        if which == side {
+          for row in start..end {
+            half.rows[row] = u32(row - first)
+            edit own = half.patterns.costs.row(row - first)
+            own.copy_from(gathered.row(row - start)[..own.size])
+          }
+        } else {
+          half.patterns.add_all(gathered.items, gathered.stride, edit half.rows[start..end])
+        }
+      }
+    }
+  }
+
+  var outlooks = List<Outlook<T>>()
+  for half in take halves {
+    stretches = joined_up(@stretches.size, i => Stretch {
+      start: @stretches[i].start,
+      row: half.rows[@stretches[i].row],
+    })
+
+    outlooks.push(Outlook {
+      ring: half.ring,
+      row_count: half.patterns.row_count,
+      costs: half.patterns.costs,
+      stretches,
+    })
+  }
+
+  outlooks
+}
+
+// Copies a piece of each of some rows. This may also overwrite up to a block of lanes after it.
+simd fn copy_piece<T: Cost>(
+  edit to: Matrix<T>,
+  from: matrix.Legs<T>,
+  piece: Piece,
+  row_count: Size,
+) {
+  for lane in 0..piece.size by block_size {
+    for row in 0..row_count {
+      store_block(
+        edit to.items,
+        row * to.stride + piece.to + lane,
+        load_block(from.items, row * from.stride + piece.from + lane),
+      )
+    }
+  }
+}
