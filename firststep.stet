@@ -39,8 +39,17 @@ pub type Table {
 pub fn Table.build(take grid: Grid) -> Table {
   order = Order.of(grid)
   region_rows = order.regions.map(tiles => {
-    if tiles.size == 1 { return [[]] }
-    rows.rows_of(graph.nodes_of(grid, tiles, order.places))
+    var by_rank = List.filled(tiles.size, List<Run>())
+    if tiles.size == 1 { return by_rank }
+    region = graph.Region.of(grid, tiles, order.places)
+    for batch in rows.rows_of(region) {
+      for i in 1..batch.bounds.size {
+        by_rank[region.ranks[batch.start + i - 1]] =
+          batch.runs[batch.bounds[i - 1]..batch.bounds[i]]
+      }
+    }
+
+    by_rank
   })
 
   var row_starts: List<Size> = [0], all_runs = List<Run>()

@@ -87,23 +87,11 @@ test "every map of 3 by 3 walls and floors obeys the rules" {
   }
 }
 
-// A map's costs are drawn from one of these. Few different costs make many ties.
-const palettes: List<List<u8>> = [
-  [1],
-  [0, 1, 1, 1, 1, 1],
-  [0, 1, 1],
-  [0, 1, 1, 2, 2, 3],
-  [5, 7],
-  [0, 1, 1, 254, 255],
-]
-
 type Side = Int where 1 <= it <= 10
 
 test "random maps obey the rules" (width: Side, height: Side, movement: Movement, seed: Int) {
   var rng = random.new(seed)
-  palette = palettes[rng.below(palettes.size)]
-  costs = List.filled_by(width * height, _ => palette[rng.below(palette.size)])
-  expect_every_rule(Grid.new(width, height, costs, movement))
+  expect_every_rule(model.random_grid(width, height, movement, edit rng))
 }
 
 // The bytes of a table for the map below, with any rows and a correct checksum.

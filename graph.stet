@@ -1,13 +1,11 @@
-// One region as a graph whose nodes are numbered by rank, so that neighbors are close in memory
-// too.
+// One region as a graph, cut up into parts.
 
 import parallel
 import ./grid { Cell, Direction, Grid }
 import ./order { Place }
 import ./parts { Part, Site }
 
-// A node's steps, by direction. One that isn't allowed leads back to the node itself at the highest
-// cost. That never improves a route, so a search doesn't have to test for it.
+// A node's steps, by direction. One that isn't allowed leads back to the node itself, at no cost.
 pub data Node { neighbors: [u32; 8], costs: [u16; 8] }
 
 // The direction that undoes each step. It's allowed whenever the step is.
@@ -19,30 +17,9 @@ expect Direction.all.all(way => {
 })
 
 // A Region counts costs in this unit, so that more of them fit in narrow lanes.
-const cost_unit = 2
+pub const cost_unit = 2
 
 expect Direction.all.all(way => way.length % cost_unit == 0)
-
-pub const min_step_cost = 10
-pub const max_step_cost = 14 * 255
-
-expect Direction.all.all(way => min_step_cost <= way.length and way.length * 255 <= max_step_cost)
-
-// `tiles` lists the region's tiles by rank.
-pub fn nodes_of(grid: Grid, tiles: [u32], places: [Place]) -> List<Node> {
-  List.filled_by(tiles.size, rank => {
-    cell = grid.cell_at(tiles[rank])
-    var node = Node { neighbors: [u32(rank); 8], costs: [u16(max_step_cost); 8] }
-    for i, direction in Direction.all {
-      cost = grid.step_cost(cell, direction) else continue
-      tile = grid.tile_at(cell.moved(direction)) else panic("an allowed step stays on the map")
-      node.neighbors[i] = places[tile].rank
-      node.costs[i] = u16(cost)
-    }
-
-    node
-  })
-}
 
 // The nodes are numbered so that each part's are together, and `ranks` has each one's rank.
 pub data Region { nodes: List<Node>, ranks: List<u32>, whole: Part }
@@ -60,7 +37,7 @@ pub fn Region.of(grid: Grid, tiles: [u32], places: [Place]) -> Region {
 
   nodes = parallel.filled_by(sites.size, number => {
     cell = Cell { x: sites[number].xy[0], y: sites[number].xy[1] }
-    var node = Node { neighbors: [u32(number); 8], costs: [u16(max_step_cost); 8] }
+    var node = Node { neighbors: [u32(number); 8], costs: [u16(0); 8] }
     for i, direction in Direction.all {
       cost = grid.step_cost(cell, direction) else continue
       tile = grid.tile_at(cell.moved(direction)) else panic("an allowed step stays on the map")

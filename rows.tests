@@ -1,26 +1,28 @@
 import random
-import ./graph
-import ./grid { Grid, Movement }
+import ./grid { Direction, Grid, Movement }
+import ./model
 import ./order { Order }
-import ./runs { MoveSet, look_up }
+import ./runs { look_up, pack }
 
-// Returns all the first moves that begin a cheapest route to each node, by Dijkstra's algorithm.
-fn plain_best_moves(nodes: [Node], source: Size) -> List<MoveSet> {
-  var distances = List.filled(nodes.size, Int.max_value()), best = List.filled(nodes.size, any_move)
+// Returns all the first moves that begin a cheapest route to each tile, by Dijkstra's algorithm.
+fn plain_best_moves(grid: Grid, source: Size) -> List<MoveSet> {
+  var distances = List.filled(grid.costs.size, Int.max_value())
+  var best = List.filled(grid.costs.size, any_move)
   var queue = Heap<(Int, Int)>()
   distances[source] = 0
   queue.push((0, source), (a, b) => a < b)
   while queue.pop((a, b) => a < b) is some((distance, at)) {
     if distance > distances[at] { continue }
-    for i, next in nodes[at].neighbors {
-      total = distance + nodes[at].costs[i]
-      moves = if at == source { u8(1) << i } else { best[at] }
-      if total < distances[next] {
-        distances[next] = total
-        best[next] = moves
-        queue.push((total, Int(next)), (a, b) => a < b)
-      } else if total == distances[next] {
-        best[next] |= moves
+    for direction in 0..8 {
+      step = model.try_move(grid, at, direction) else continue
+      total = distance + step.cost
+      first = if at == source { u8(1) << direction } else { best[at] }
+      if total < distances[step.to] {
+        distances[step.to] = total
+        best[step.to] = first
+        queue.push((total, step.to), (a, b) => a < b)
+      } else if total == distances[step.to] {
+        best[step.to] |= first
       }
     }
   }
@@ -48,13 +50,11 @@ type Choice = u8 where it != 0
 
 // Compresses the sets in the last lane, with nothing to do in the others.
 fn compress_one(best: [Choice]) -> List<Run> {
-  labels = best.map(moves => {
-    var lanes = [u32(any_move); lane_count]
-    lanes[lane_count - 1] = moves
-    lanes
-  })
-
-  compress(labels)[lane_count - 1]
+  var sets = Matrix { stride: lane_count, items: List.filled(best.size * lane_count, any_move) }
+  for rank, choice in best { sets.at(rank, lane_count - 1) = choice }
+  stretches = List.filled_by(best.size, rank => Stretch { start: u32(rank), row: u32(rank) })
+  batch = compress(sets, 0, lane_count, stretches, 0)
+  batch.runs[batch.bounds[lane_count - 1]..]
 }
 
 test "ties make runs longer" {
@@ -67,70 +67,66 @@ test "a row gives each destination one of its best moves" (best: List<Choice>) {
   for rank, moves in best { expect (moves >> Int(look_up(row, rank))) & 1 == 1 }
 }
 
-fn largest_region(grid: Grid) -> List<Node> {
+// Compares the row of every `interval`th node of the map's largest region with the plain version's.
+fn expect_plain_rows(grid: Grid, interval: Size, build: fn(Region) -> List<Batch>) {
   order = Order.of(grid)
-  tiles = order.regions.max_by(region => region.size) else panic("the map is all walls")
-  graph.nodes_of(grid, tiles, order.places)
+  tiles = order.regions.max_by(region => region.size) else return
+  if tiles.size == 1 { return }
+  region = Region.of(grid, tiles, order.places)
+  var node = 0
+  for batch in build(region) {
+    expect batch.start == node
+    for i in 1..batch.bounds.size {
+      if node % interval == 0 {
+        best = plain_best_moves(grid, tiles[region.ranks[node]])
+        expect batch.runs[batch.bounds[i - 1]..batch.bounds[i]]
+          == plain_compress(tiles.map(tile => best[tile]))
+      }
+
+      node += 1
+    }
+  }
+
+  expect node == tiles.size
 }
 
-const palettes: List<List<u8>> = [
-  [1],
-  [0, 1, 1, 1, 1, 1],
-  [0, 1, 1, 2, 2, 3],
-  [1, 1, 255],
-  [0, 9, 254, 255],
-]
-
-fn random_region(side: Size, movement: Movement, seed: Int) -> List<Node> {
-  var rng = random.new(seed)
-  palette = palettes[rng.below(palettes.size)]
-  largest_region(
-    Grid.new(
-      side,
-      side,
-      List.filled_by(side * side, _ => palette[rng.below(palette.size)]),
-      movement,
-    )
-  )
-}
-
-test "the rows are the plain version's, in a region of several batches" (
+test "the rows are the plain version's, with any limits and any width of costs" (
   movement: Movement,
   seed: Int,
 ) {
-  nodes = random_region(16, movement, seed)
-  for source, row in rows_of(nodes) {
-    expect row == plain_compress(plain_best_moves(nodes, source))
-  }
+  var rng = random.new(seed)
+  grid = model.random_grid(16, 16, movement, edit rng)
+  limits = Limits { job: 1 << rng.between(4, 8), batch: 1 << rng.between(4, 8) }
+  width = rng.below(4)
+  expect_plain_rows(grid, 1, region => match width {
+    0 => batches_of<u32>(region, limits)
+    1 => batches_of<u64>(region, limits)
+    else => rows_of(region, limits)
+  })
 }
 
-test "each node is in exactly one batch" (movement: Movement, seed: Int) {
-  nodes = random_region(24, movement, seed)
-  batches = batches_of(nodes)
-  expect batches.all(batch => 1 <= batch.size <= lane_count)
-  expect batches.flatten().sorted() == List.filled_by(nodes.size, rank => u32(rank))
+test "the rows are exact where routes cost about as much as narrow lanes can hold" {
+  // A step along this corridor costs 1,275 units, so 2^15 is passed at 26 steps and 2^16 at 52.
+  length = each(25, 26, 27, 28, 51, 52, 53, 54, 120)
+  grid = Grid.new(length, 3, List.filled(3 * length, u8(255)), each(Movement.all))
+  expect_plain_rows(grid, 1, region => rows_of(region, Limits { job: 64, batch: 32 }))
 }
 
-test "a sweep is exact with the widest batch, and with costs too high for a label" {
-  // The far end of this corridor costs more than 2^24.
-  nodes = largest_region(Grid.new(7000, 2, List.filled(14_000, u8(255)), :eight_way))
-  var far = u32(0)
-  for _ in 0..max_spread { far = nodes[far].neighbors[Int(Direction.east)] }
-
-  var sweep = Sweep.new(nodes.size)
-  sweep.run(nodes, [0, far])
-  expect sweep.labels.map(labels => u8.wrap(labels[0])) == plain_best_moves(nodes, 0)
-  expect sweep.labels.map(labels => u8.wrap(labels[1])) == plain_best_moves(nodes, far)
+test "the rows are exact in a corridor whose far end costs more than 2^24" {
+  grid = Grid.new(7000, 2, List.filled(14_000, u8(255)), :eight_way)
+  expect_plain_rows(grid, 6999, region => rows_of(region))
 }
 
-// Only a region of thousands of tiles has enough batches for `rows_of` to use a sweep twice.
-test "a sweep that's used again keeps nothing from its last batch" (movement: Movement, seed: Int) {
-  nodes = random_region(16, movement, seed)
-  var reused = Sweep.new(nodes.size)
-  for sources in batches_of(nodes) {
-    var fresh = Sweep.new(nodes.size)
-    fresh.run(nodes, sources)
-    reused.run(nodes, sources)
-    expect reused.labels == fresh.labels
+test "no cheapest route costs more than the bound that picks the width" (
+  movement: Movement,
+  seed: Int,
+) {
+  var rng = random.new(seed)
+  grid = model.random_grid(rng.between(1, 6), rng.between(1, 6), movement, edit rng)
+  order = Order.of(grid)
+  lowest = model.lowest_costs(grid)
+  for tiles in order.regions {
+    bound = graph.cost_unit * longest_route_bound(Region.of(grid, tiles, order.places).nodes)
+    expect tiles.all(from => tiles.all(to => lowest[from][to] <= bound))
   }
 }

@@ -1,0 +1,130 @@
+// Finds all the best first moves from each node of a small part, for each row of its outlook.
+
+import ./atlas { Atlas }
+import ./graph { Node }
+import ./matrix { Cost, Matrix, block_size, cheaper, load_block, offer_all, store_block }
+import ./outlook { Outlook, chunk_size }
+import ./runs { MoveSet, any_move }
+
+// Moves are compressed this many sources at a time.
+pub const lane_count = 2 * block_size
+
+// The result has a row for each of the outlook's, and a lane for each node of the part. Its stride
+// is a multiple of `lane_count`, and any move will do in its padding.
+pub simd fn best_moves<T: Cost>(
+  view: Outlook<T>,
+  part: Atlas<T>,
+  nodes: [Node],
+) -> Matrix<MoveSet> {
+  size = part.end - part.start
+  inside = part.costs_from(List.filled_by(size, i => u32(part.start + i)))
+  exits = outlook.exit_costs(part, inside, view.ring, nodes)
+  first = first_moves(part, inside, exits, view.ring, nodes)
+
+  stride = size.round_up(lane_count)
+  var moves = Matrix { stride, items: List.filled(view.row_count * stride, any_move) }
+  var lowest = Matrix<T>.new(chunk_size, size)
+  for start in 0..view.row_count by chunk_size {
+    end = min(start + chunk_size, view.row_count)
+    edit costs = lowest.rows(0, end - start)
+    costs.fill(T.no_route())
+    if start < size {
+      own = inside.rows(start, min(end, size))
+      costs[..own.size].copy_from(own)
+    }
+
+    offer_all(edit costs, exits.items, exits.stride, view.costs.legs(start, 0))
+
+    // A move is best if it begins a best way to an exit that's on a best route.
+    for row in start..end {
+      legs = view.costs.row(row)[..view.ring.size]
+      for lane in 0..size by block_size {
+        best = load_block(costs, (row - start) * exits.stride + lane)
+        var found = [u16(0); block_size]
+        if row < size {
+          direct = load_block(inside.items, row * inside.stride + lane)
+          direct_moves = load_block(first.items, row * inside.stride + lane)
+          for k in 0..block_size {
+            found[k] = if direct[k] == best[k] { direct_moves[k] } else { 0 }
+          }
+        }
+
+        var at = lane
+        exit_moves = first.rows(size, size + view.ring.size)
+        for leg in legs {
+          (via, via_moves) = (load_block(exits.items, at), load_block(exit_moves, at))
+          for k in 0..block_size {
+            found[k] |= if via[k].plus(leg) == best[k] { via_moves[k] } else { 0 }
+          }
+
+          at += exits.stride
+        }
+
+        var bytes = [u8(0); block_size]
+        for k in 0..block_size { bytes[k] = u8.wrap(found[k]) }
+        store_block(edit moves.items, row * stride + lane, bytes)
+      }
+    }
+  }
+
+  moves
+}
+
+// Returns the first moves of the routes whose costs are `inside`, and then those of `exits`.
+// They're as wide as the narrowest costs, to line up with them in a vector.
+simd fn first_moves<T: Cost>(
+  part: Atlas<T>,
+  inside: Matrix<T>,
+  exits: Matrix<T>,
+  ring: [u32],
+  nodes: [Node],
+) -> Matrix<u16> {
+  size = part.end - part.start
+  end_count = size + ring.size
+
+  // This is turned on its side, with a row for each start, so that a node can be compared with its
+  // neighbors for many ends at once. A route that has reached the ring goes no further.
+  var onward = Matrix<T>.new(end_count, end_count)
+  for from in 0..size {
+    edit row = onward.row(from)
+    for to in 0..size { row[to] = inside.at(to, from) }
+    for to in 0..ring.size { row[size + to] = exits.at(to, from) }
+  }
+
+  for exit in size..end_count { onward.at(exit, exit) = T.of_int(0) }
+
+  var first = Matrix {
+    stride: inside.stride,
+    items: List.filled(end_count * inside.stride, u16(any_move)),
+  }
+
+  var found = List.filled(onward.stride, u16(0))
+  for from in 0..size {
+    found.fill(0)
+    node = nodes[part.start + from]
+    for direction, next in node.neighbors {
+      if next == part.start + from { continue }
+      next_row = if part.has(next) {
+        next - part.start
+      } else {
+        size + (ring.find(next) else panic("it's on the ring"))
+      }
+
+      (step, move) = (T.of_int(node.costs[direction]), u16(1) << direction)
+      for at in 0..onward.stride by block_size {
+        (best, rest) = (load_block(onward.row(from), at), load_block(onward.row(next_row), at))
+        var moves = load_block(found, at)
+        for k in 0..block_size {
+          moves[k] |= if rest[k].plus(step) == best[k] { move } else { 0 }
+        }
+
+        store_block(edit found, at, moves)
+      }
+    }
+
+    found[from] = any_move
+    for to in 0..end_count { first.at(to, from) = found[to] }
+  }
+
+  first
+}
