@@ -9,11 +9,13 @@ part saving
 
 import crc
 import cursor
+import parallel
 import ./graph
 import ./grid as grids
-import ./order { Order, Place, no_region }
+import ./order { Order, no_region }
 import ./rows
-import ./runs { Run }
+import ./runs { MoveSet, Run }
+import ./shelf { Shelf }
 
 pub type BadGrid = grids.BadGrid
 pub type Cell = grids.Cell
@@ -26,43 +28,62 @@ pub type Step = move(Direction) | arrived | unreachable
 // `cells` are the ones that are entered, so they end with the goal and leave out the start.
 pub data Route { cells: List<Cell>, cost: Int }
 
-// A tile's row is runs[row_starts[tile]..row_starts[tile + 1]]. It only covers the tile's own
-// region, and it's empty for a wall or a tile that has no way out.
-pub type Table {
-  pub readonly grid: Grid,
-  places: List<Place>,
-  row_starts: List<Size>,
-  runs: List<Run>,
-} where places.size == grid.costs.size and row_starts.size == places.size + 1
+// Rows are numbered region by region, and by rank within each. So a tile's `row` minus its region's
+// `first_row` is its rank, and two tiles are in one region if they have the same `first_row`.
+data Seat { first_row: u32, row: u32 }
 
-// The time that this takes grows with the square of the number of tiles in a region.
+// Each open tile has a row, which only covers its own region. It's empty if there's no way out.
+pub type Table { pub readonly grid: Grid, seats: List<Seat>, shelf: Shelf }
+  where seats.size == grid.costs.size
+
+// The first row of a wall.
+const no_row = u32.max_value()
+
+// Returns each tile's seat, and each row's tile.
+fn seats_of(order: Order) -> (List<Seat>, List<u32>) {
+  var seats = List.filled(order.places.size, Seat { first_row: no_row, row: no_row })
+  var all_tiles = List<u32>()
+  for tiles in order.regions {
+    first_row = u32(all_tiles.size)
+    for rank, tile in tiles { seats[tile] = Seat { first_row, row: first_row + u32(rank) } }
+    all_tiles.extend(tiles)
+  }
+
+  (seats, all_tiles)
+}
+
+fn largest_region_size(order: Order) -> Size { order.regions.map(tiles => tiles.size).max() else 0 }
+
+// The time that this takes grows a little more slowly than the square of the tiles in a region.
 pub fn Table.build(take grid: Grid) -> Table {
   order = Order.of(grid)
-  region_rows = order.regions.map(tiles => {
-    var by_rank = List.filled(tiles.size, List<Run>())
-    if tiles.size == 1 { return by_rank }
+  built = parallel.map(order.regions, tiles => {
+    if tiles.size == 1 { return ([], []) }
     region = graph.Region.of(grid, tiles, order.places)
-    for batch in rows.rows_of(region) {
+    (rows.rows_of(region), region.ranks)
+  })
+
+  var all_rows = List<[Run]>()
+  for region, (batches, ranks) in built {
+    first_row = all_rows.size
+    all_rows.grow_by(order.regions[region].size, [])
+    for batch in batches {
       for i in 1..batch.bounds.size {
-        by_rank[region.ranks[batch.start + i - 1]] =
+        all_rows[first_row + ranks[batch.start + i - 1]] =
           batch.runs[batch.bounds[i - 1]..batch.bounds[i]]
       }
     }
-
-    by_rank
-  })
-
-  var row_starts: List<Size> = [0], all_runs = List<Run>()
-  for place in order.places {
-    if place.region != no_region { all_runs.extend(region_rows[place.region][place.rank]) }
-    row_starts.push(all_runs.size)
   }
 
-  Table { grid, places: order.places, row_starts, runs: all_runs }
+  var starts: List<Size> = [0]
+  for i, row in all_rows { starts.push(starts[i] + row.size) }
+  shelf =
+    Shelf.of(starts, largest_region_size(order), (row, edit out) => out.copy_from(all_rows[row]))
+  Table { grid, seats: seats_of(order).0, shelf }
 }
 
 // Returns the first move of a cheapest route. No route starts or ends in a wall or off the map.
-pub fn Table.next_step(self, from: Cell, goal: Cell) -> Step {
+pub inline fn Table.next_step(self, from: Cell, goal: Cell) -> Step {
   claim (result is :unreachable) == not @can_reach(from, goal)
   claim (result is :arrived) == (from == goal and @can_reach(from, goal))
   claim never allocates
@@ -70,10 +91,10 @@ pub fn Table.next_step(self, from: Cell, goal: Cell) -> Step {
 
   from_tile = @grid.tile_at(from) else return :unreachable
   goal_tile = @grid.tile_at(goal) else return :unreachable
-  place = @places[goal_tile]
-  if place.region == no_region or place.region != @places[from_tile].region { return :unreachable }
+  (here, there) = (@seats[from_tile], @seats[goal_tile])
+  if there.first_row == no_row or there.first_row != here.first_row { return :unreachable }
   if from_tile == goal_tile { return :arrived }
-  :move(runs.look_up(@row(from_tile), place.rank))
+  :move(@shelf.look_up(here.row, there.row - there.first_row))
 }
 
 // Whether there's a route. This takes constant time, and reads no row.
@@ -99,12 +120,14 @@ pub fn Table.route(self, from: Cell, goal: Cell) -> Route? {
   panic("a cheapest route enters no tile twice")
 }
 
-// The number of runs in all the rows. Each takes four bytes.
-pub fn Table.run_count(self) -> Size { @runs.size }
+// The number of runs in all the rows. Each takes four bytes when it's saved.
+pub fn Table.run_count(self) -> Size { @shelf.run_count() }
 
 fn Table.region_at(self, cell: Cell) -> u32? {
-  region = @places[try @grid.tile_at(cell)].region
-  if region == no_region { none } else { region }
+  region = @seats[try @grid.tile_at(cell)].first_row
+  if region == no_row { none } else { region }
 }
 
-fn Table.row(self, tile: Size) -> [Run] { @runs[@row_starts[tile]..@row_starts[tile + 1]] }
+fn Table.row_size(self, tile: Size) -> Size {
+  if @seats[tile].row == no_row { 0 } else { @shelf.size_of(@seats[tile].row) }
+}

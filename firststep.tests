@@ -75,7 +75,7 @@ fn expect_every_rule(grid: Grid) {
 
   for tiles in Order.of(grid).regions {
     for from in tiles {
-      expect paths.row(from).size == model.fewest_runs(grid, lowest, from, tiles)
+      expect paths.row_size(from) == model.fewest_runs(grid, lowest, from, tiles)
     }
   }
 }

@@ -1,9 +1,10 @@
 // One region as a graph, cut up into parts.
 
 import parallel
-import ./grid { Cell, Direction, Grid }
+import ./grid { Cell, Direction, Grid, wall }
 import ./order { Place }
 import ./parts { Part, Site }
+import ./runs { MoveSet }
 
 // A node's steps, by direction. One that isn't allowed leads back to the node itself, at no cost.
 pub data Node { neighbors: [u32; 8], costs: [u16; 8] }
@@ -49,4 +50,30 @@ pub fn Region.of(grid: Grid, tiles: [u32], places: [Place]) -> Region {
   })
 
   Region { nodes, ranks: sites.map(site => site.rank), whole }
+}
+
+// Returns the steps that the map allows from a tile. It's `step_cost`'s rule, for all eight at
+// once.
+pub inline fn allowed_moves(grid: Grid, tile: Size) -> MoveSet {
+  (costs, width) = (grid.costs, grid.width)
+  if costs[tile] == wall { return 0 }
+  x = tile % width
+  north = tile >= width and costs[tile - width] != wall
+  east = x + 1 < width and costs[tile + 1] != wall
+  south = tile + width < costs.size and costs[tile + width] != wall
+  west = x > 0 and costs[tile - 1] != wall
+  straight = Int(north) | (Int(east) << 1) | (Int(south) << 2) | (Int(west) << 3)
+  if grid.movement is :four_way { return u8(straight) }
+
+  north_east = north and east and costs[tile - width + 1] != wall
+  south_east = south and east and costs[tile + width + 1] != wall
+  south_west = south and west and costs[tile + width - 1] != wall
+  north_west = north and west and costs[tile - width - 1] != wall
+  u8(
+    straight
+      | (Int(north_east) << 4)
+      | (Int(south_east) << 5)
+      | (Int(south_west) << 6)
+      | (Int(north_west) << 7)
+  )
 }

@@ -17,6 +17,9 @@ part of firststep
 const signature = "1STP"
 const format_version: u8 = 1
 
+// Cores take the rows of this many tiles at a time.
+const tiles_per_job = 1024
+
 pub type BadBytes = not_a_table | other_version(u8) | damaged
 
 BadBytes is Shown {
@@ -31,17 +34,37 @@ BadBytes is Shown {
 
 // The same map gives the same bytes on every machine.
 pub fn Table.to_bytes(self) -> List<u8> {
-  var out = copy signature.bytes
-  out.extend([format_version, u8(@grid.movement.direction_count)])
-  out.put_le32(u32(@grid.width))
-  out.put_le32(u32(@grid.height))
-  out.extend(@grid.costs)
-  for tile in 0..@grid.costs.size {
-    out.put_le32(u32(@row(tile).size))
-    for run in @row(tile) { out.put_le32(run) }
+  var header = copy signature.bytes
+  header.extend([format_version, u8(@grid.movement.direction_count)])
+  header.put_le32(u32(@grid.width))
+  header.put_le32(u32(@grid.height))
+
+  tile_count = @grid.costs.size
+  var bounds: List<Int> = [header.size + tile_count]
+  for first in 0..tile_count by tiles_per_job {
+    var end = bounds[bounds.size - 1]
+    for tile in first..min(first + tiles_per_job, tile_count) { end += 4 + 4 * @row_size(tile) }
+    bounds.push(end)
   }
 
-  out.put_le32(crc.crc32(0, out))
+  end = bounds[bounds.size - 1]
+  var out = List.filled(end + 4, u8(0))
+  out[..header.size].copy_from(header)
+  out[header.size..bounds[0]].copy_from(@grid.costs)
+  parallel.parts(edit out, bounds, (job, edit part) => {
+    var at: Size = 0
+    for tile in job * tiles_per_job..min((job + 1) * tiles_per_job, tile_count) {
+      size = @row_size(tile)
+      part.store_le32(at, u32(size))
+      if size > 0 {
+        @shelf.write(@seats[tile].row, edit part[at + 4..][..4 * size])
+      }
+
+      at += 4 + 4 * size
+    }
+  })
+
+  out.store_le32(end, crc.crc32(0, out[..end]))
   out
 }
 
@@ -60,22 +83,38 @@ pub fn Table.from_bytes(bytes: [u8]) -> Table fails BadBytes {
 fn read_table(body: [u8]) -> Table {
   var input = cursor.new(body)
   grid = read_grid(edit input)
-  order = Order.of(grid)
-  var row_starts: List<Size> = [0], all_runs = List<Run>()
-  all_runs.reserve(input.remaining() / 4)
-  for tile, place in order.places {
-    start = all_runs.size
-    for _ in 0..input.le32() { all_runs.push(input.le32()) }
-    row_starts.push(all_runs.size)
-
-    region_size = if place.region == no_region { 0 } else { order.regions[place.region].size }
-    if not is_usable(all_runs[start..], grid, grid.cell_at(tile), region_size) {
-      fail BadBytes.damaged
-    }
-  }
-
+  saved_rows = List.filled_by(grid.costs.size, _ => input.bytes(4 * Int(input.le32())))
   if not input.is_at_end() { fail BadBytes.damaged }
-  Table { grid, places: order.places, row_starts, runs: all_runs }
+
+  order = Order.of(grid)
+  is_damaged = parallel.filled_by(saved_rows.size.ceil_div(tiles_per_job), job => {
+    for tile in job * tiles_per_job..min((job + 1) * tiles_per_job, saved_rows.size) {
+      region = order.places[tile].region
+      region_size = if region == no_region { 0 } else { order.regions[region].size }
+      if not is_usable(saved_rows[tile], graph.allowed_moves(grid, tile), region_size) {
+        return true
+      }
+    }
+
+    false
+  })
+
+  if is_damaged.has(true) { fail BadBytes.damaged }
+  (seats, tiles) = seats_of(order)
+  var starts: List<Size> = [0]
+  for i, tile in tiles { starts.push(starts[i] + saved_rows[tile].size / 4) }
+  shelf = Shelf.of(
+    starts,
+    largest_region_size(order),
+    (row, edit out) => read_runs(saved_rows[tiles[row]], edit out),
+  )
+  Table { grid, seats, shelf }
+}
+
+simd fn read_runs(saved: [u8], edit out: [Run]) {
+  require saved.size == 4 * out.size
+
+  for i, edit run in out { run = saved.load_le32(4 * i) }
 }
 
 fn read_grid(edit input: cursor.Cursor) -> Grid {
@@ -89,18 +128,18 @@ fn read_grid(edit input: cursor.Cursor) -> Grid {
 }
 
 // Whether a row has exactly one move for each tile of its region, and all of them are allowed.
-fn is_usable(row: [Run], grid: Grid, cell: Cell, region_size: Size) -> Bool {
-  if region_size <= 1 { return row.is_empty() }
-  is_allowed = Direction.all.map(direction => grid.step_cost(cell, direction) is not none)
-  var previous = -1
-  for run in row {
-    start = runs.start_of(run)
-    if not (previous < start < region_size and is_allowed[Int(runs.direction_of(run))]) {
-      return false
-    }
-
-    previous = start
+simd fn is_usable(saved: [u8], allowed: MoveSet, region_size: Size) -> Bool {
+  if region_size <= 1 or saved.is_empty() { return region_size <= 1 and saved.is_empty() }
+  (first, last) = (saved.load_le32(0), saved.load_le32(saved.size - 4))
+  var used = u32(1) << (first & 7), disorder = u32(0)
+  for i in 1..saved.size / 4 {
+    (before, run) = (saved.load_le32(4 * i - 4), saved.load_le32(4 * i))
+    used |= u32(1) << (run & 7)
+    disorder |= if (before | 7) < run { 0 } else { 1 }
   }
 
-  row.first() is some(first) and runs.start_of(first) == 0
+  runs.start_of(first) == 0
+    and runs.start_of(last) < region_size
+    and disorder == 0
+    and used & ~u32(allowed) == 0
 }

@@ -1,0 +1,56 @@
+import random
+import ./runs { pack, start_of }
+
+// Rows with starts that crowd around the pages' edges, or leave whole pages empty.
+fn random_rows(rank_count: Size, most_runs: Size, edit rng: random.Rng) -> List<List<Run>> {
+  List.filled_by(rng.between(1, 4), _ => {
+    var starts: List<Int> = [0]
+    for _ in 0..rng.below(most_runs) {
+      near_edge = rng.below(rank_count).round_down(page_size) + rng.between(-2, 2)
+      starts.push(
+        if rng.chance(0.5) { rng.below(rank_count) } else { near_edge.clamp(0, rank_count - 1) }
+      )
+    }
+
+    starts.sort()
+    starts.dedup()
+    starts.map(start => pack(start, Direction.all[rng.below(8)]))
+  })
+}
+
+fn shelf_of(rows: [List<Run>], rank_count: Size) -> Shelf {
+  var starts: List<Size> = [0]
+  for i, row in rows { starts.push(starts[i] + row.size) }
+  Shelf.of(starts, rank_count, (row, edit out) => out.copy_from(rows[row]))
+}
+
+test "a shelf gives back its rows, and the move that a plain scan finds" (seed: Int) {
+  var rng = random.new(seed)
+  rank_count = rng.between(1, 1 << rng.between(0, 20))
+  rows = random_rows(rank_count, 1 << rng.between(0, 8), edit rng)
+  shelf = shelf_of(rows, rank_count)
+  expect shelf.run_count() == rows.sum(row => row.size)
+  for i, row in rows {
+    var written = List.filled(4 * shelf.size_of(i), u8(0))
+    shelf.write(i, edit written)
+    expect written.load_le32s(run => run) == row
+    for run in row {
+      for rank in [start_of(run) - 1, start_of(run), rng.below(rank_count), rank_count - 1] {
+        covering = row.last_where(it => start_of(it) <= rank) else continue
+        expect shelf.look_up(i, rank) == runs.direction_of(covering)
+      }
+    }
+  }
+}
+
+test "a shelf is paged only if that makes it smaller" {
+  row = List.filled_by(40, i => pack(3 * i, :east))
+  expect shelf_of([row], 8 * page_size) is :paged(_)
+  expect shelf_of([row], 100 * page_size) is :plain(_)
+}
+
+test "a page may have a run for every rank" {
+  row = List.filled_by(2 * page_size + 1, rank => pack(rank, Direction.all[rank % 7]))
+  shelf = shelf_of([[], row], row.size)
+  for rank in 0..row.size { expect shelf.look_up(1, rank) == Direction.all[rank % 7] }
+}
