@@ -104,16 +104,28 @@ pub fn Table.can_reach(self, from: Cell, goal: Cell) -> Bool {
 
 // Follows the stored moves all the way, or returns none if the goal is unreachable.
 pub fn Table.route(self, from: Cell, goal: Cell) -> Route? {
-  var route = Route { cells: [], cost: 0 }, cell = from
-  for _ in 0..@grid.costs.size {
-    match @next_step(cell, goal) {
-      :unreachable => return none
-      :arrived => return route
-      :move(direction) => {
-        route.cost += @grid.step_cost(cell, direction) else panic("a stored move is allowed")
-        cell = cell.moved(direction)
-        route.cells.push(cell)
-      }
+  var direction = match @next_step(from, goal) {
+    :move(first) => first
+    :arrived => return Route { cells: [], cost: 0 }
+    :unreachable => return none
+  }
+
+  goal_tile = goal.y * @grid.width + goal.x
+  rank = @seats[goal_tile].row - @seats[goal_tile].first_row
+  var cells = List<Cell>(), cost = 0, cell = from, tile = from.y * @grid.width + from.x
+  cells.reserve((goal.x - from.x).abs() + (goal.y - from.y).abs())
+
+  // Each pass is one straight stretch. Within it, the processor can guess where the next tiles are,
+  // and fetch their rows before it has this one's.
+  while cells.size < @seats.size {
+    (heading, dx, dy, length) = (direction, direction.dx, direction.dy, direction.length)
+    offset = dy * @grid.width + dx
+    while direction == heading {
+      (tile, cell) = (tile + offset, Cell { x: cell.x + dx, y: cell.y + dy })
+      cost += length * Int(@grid.costs[tile])
+      cells.push(cell)
+      if tile == goal_tile { return Route { cells, cost } }
+      direction = @shelf.look_up(@seats[tile].row, rank)
     }
   }
 

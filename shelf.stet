@@ -9,12 +9,18 @@ import ./grid { Direction }
 import ./runs { Rank, Run }
 
 // A page has the runs that start within this many ranks, which is what 16 bits leave room for.
-pub const page_size = 1 << 13
+const page_bits = 13
+pub const page_size = 1 << page_bits
+
+// Nearly every page has fewer runs than this.
+const window_bits = 6
+const window_size = 1 << window_bits
 
 // Row i is runs[starts[i]..starts[i + 1]].
 pub data Plain { starts: List<Size>, runs: List<Run> }
 
 // Page p of row i begins at runs[starts[i * page_count + p]], and ends where the next one begins.
+// `runs` has one item of padding before the first row, and `window_size` after the last.
 pub data Paged { page_count: Size, starts: List<u32>, runs: List<u16> }
 
 pub type Shelf = plain(Plain) | paged(Paged)
@@ -35,7 +41,7 @@ pub inline fn Shelf.of(
     row_count.ceil_div(rows_per_job) + 1,
     job => starts[min(job * rows_per_job, row_count)],
   )
-  if run_count > u32.max_value()
+  if run_count >= u32.max_value()
       or 4 * page_count * row_count + 2 * run_count > 8 * row_count + 4 * run_count {
     var all = List.filled(run_count, u32(0))
     parallel.parts(edit all, bounds, (job, edit part) => {
@@ -47,8 +53,8 @@ pub inline fn Shelf.of(
     return :plain(Plain { starts, runs: all })
   }
 
-  var lows = List.filled(run_count, u16(0))
-  page_starts = parallel.map_parts(edit lows, bounds, (job, edit part) => {
+  var lows = List.filled(1 + run_count + window_size, u16(0))
+  page_starts = parallel.map_parts(edit lows[1..], bounds, (job, edit part) => {
     (first, end) = (job * rows_per_job, min((job + 1) * rows_per_job, row_count))
     var found = List.filled((end - first) * page_count, u32(0)), whole = List<Run>()
     for row in first..end {
@@ -57,7 +63,7 @@ pub inline fn Shelf.of(
       read(row, edit whole[..size])
       divide(
         whole[..size],
-        u32(starts[row]),
+        u32(1 + starts[row]),
         edit part[starts[row] - bounds[job]..][..size],
         edit found.chunk(row - first, page_count),
       )
@@ -69,7 +75,7 @@ pub inline fn Shelf.of(
   var all_starts = List<u32>()
   all_starts.reserve_exact(row_count * page_count + 1)
   for found in take page_starts { all_starts.extend(found) }
-  all_starts.push(u32(run_count))
+  all_starts.push(u32(1 + run_count))
   :paged(Paged { page_count, starts: all_starts, runs: lows })
 }
 
@@ -88,7 +94,7 @@ simd fn divide(row: [Run], start: u32, edit lows: [u16], edit page_starts: [u32]
 pub fn Shelf.run_count(self) -> Size {
   match self {
     :plain(plain) => plain.runs.size
-    :paged(paged) => paged.runs.size
+    :paged(paged) => paged.runs.size - 1 - window_size
   }
 }
 
@@ -128,14 +134,31 @@ pub inline fn Shelf.look_up(self, row: Size, rank: Rank) -> Direction {
   }
 }
 
+// A binary search that begins at the run just before the destination's page, since that one covers
+// the destination if no run of the page starts in time.
 inline fn Paged.look_up(self, row: Size, rank: Rank) -> Direction {
-  page = row * @page_count + rank / page_size
+  page = row * @page_count + (rank >> page_bits)
   (start, end) = (Int(@starts[page]), Int(@starts[page + 1]))
-  key = u16(rank % page_size * 8 + 7)
-  @runs.prefetch(start)
+  key = u16((rank & (page_size - 1)) * 8 + 7)
+  @runs.prefetch(start - 1)
   @runs.prefetch(end - 1)
 
-  // If no run of the page starts in time, the one just before the page covers the destination.
-  at = start + @runs[start..end].partition_point(run => run <= key) - 1
-  Direction.all[@runs[at] & 7]
+  // The answer is the run at `first`, or one of the `rest` after it.
+  var first = start - 1, rest: Size = end - start
+  while rest >= window_size {
+    half = (rest + 1) >> 1
+    first = if @runs[first + half] <= key { first + half } else { first }
+    rest -= half
+  }
+
+  // The last halvings are always all done, even if they have nothing left to halve. With no branch
+  // to guess wrong, the processor can start on the next character while this one waits for memory.
+  window = @runs[first..first + window_size]
+  var at = 0
+  for level in 0..window_bits {
+    middle = at + ((rest + (1 << level)) >> (level + 1))
+    at = if window[middle] <= key { middle } else { at }
+  }
+
+  Direction.all[window[at] & 7]
 }
