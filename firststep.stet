@@ -15,7 +15,7 @@ import ./grid as grids
 import ./order { Order, no_region }
 import ./rows
 import ./runs { MoveSet, Run }
-import ./shelf { Shelf }
+import ./shelf { Shape, Shelf }
 
 pub type BadGrid = grids.BadGrid
 pub type Cell = grids.Cell
@@ -28,31 +28,33 @@ pub type Step = move(Direction) | arrived | unreachable
 // `cells` are the ones that are entered, so they end with the goal and leave out the start.
 pub data Route { cells: List<Cell>, cost: Int }
 
-// Rows are numbered region by region, and by rank within each. So a tile's `row` minus its region's
-// `first_row` is its rank, and two tiles are in one region if they have the same `first_row`.
-data Seat { first_row: u32, row: u32 }
+// A tile's place in the order, and its row's handle on the shelf.
+data Seat { region: u32, rank: u32, row: u32 }
 
 // Each open tile has a row, which only covers its own region. It's empty if there's no way out.
 pub type Table { pub readonly grid: Grid, seats: List<Seat>, shelf: Shelf }
   where seats.size == grid.costs.size
 
-// The first row of a wall.
-const no_row = u32.max_value()
+// Makes a table whose rows have the sizes that `run_count` gives, and the runs that `read` copies
+// out. Both take a tile.
+fn Table.of<E>(
+  grid: Grid,
+  order: Order,
+  run_count: fn(Size) -> Size,
+  read: pure fn(Size, edit [Run]) fails E,
+) -> Table fails E {
+  // Rows are shelved in the order of their tiles, so that a character's next one is near its last.
+  tiles = order.regions.flatten()
+  shapes = tiles.map(tile => Shape {
+    run_count: u32(run_count(tile)),
+    rank_count: u32(order.region_size(tile)),
+  })
 
-// Returns each tile's seat, and each row's tile.
-fn seats_of(order: Order) -> (List<Seat>, List<u32>) {
-  var seats = List.filled(order.places.size, Seat { first_row: no_row, row: no_row })
-  var all_tiles = List<u32>()
-  for tiles in order.regions {
-    first_row = u32(all_tiles.size)
-    for rank, tile in tiles { seats[tile] = Seat { first_row, row: first_row + u32(rank) } }
-    all_tiles.extend(tiles)
-  }
-
-  (seats, all_tiles)
+  (shelf, handles) = Shelf.of(shapes, (row, edit out) => read(tiles[row], edit out))
+  var seats = order.places.map(place => Seat { region: place.region, rank: place.rank, row: 0 })
+  for row, tile in tiles { seats[tile].row = handles[row] }
+  Table { grid, seats, shelf }
 }
-
-fn largest_region_size(order: Order) -> Size { order.regions.map(tiles => tiles.size).max() else 0 }
 
 // The time that this takes grows a little more slowly than the square of the tiles in a region.
 pub fn Table.build(take grid: Grid) -> Table {
@@ -63,23 +65,23 @@ pub fn Table.build(take grid: Grid) -> Table {
     (rows.rows_of(region), region.ranks)
   })
 
-  var all_rows = List<[Run]>()
+  var by_tile = List<[Run]>.filled(grid.costs.size, [])
   for region, (batches, ranks) in built {
-    first_row = all_rows.size
-    all_rows.grow_by(order.regions[region].size, [])
+    tiles = order.regions[region]
     for batch in batches {
       for i in 1..batch.bounds.size {
-        all_rows[first_row + ranks[batch.start + i - 1]] =
+        by_tile[tiles[ranks[batch.start + i - 1]]] =
           batch.runs[batch.bounds[i - 1]..batch.bounds[i]]
       }
     }
   }
 
-  var starts: List<Size> = [0]
-  for i, row in all_rows { starts.push(starts[i] + row.size) }
-  shelf =
-    Shelf.of(starts, largest_region_size(order), (row, edit out) => out.copy_from(all_rows[row]))
-  Table { grid, seats: seats_of(order).0, shelf }
+  Table.of(
+    grid,
+    order,
+    tile => by_tile[tile].size,
+    (tile, edit out) => out.copy_from(by_tile[tile]),
+  )
 }
 
 // Returns the first move of a cheapest route. No route starts or ends in a wall or off the map.
@@ -92,9 +94,9 @@ pub inline fn Table.next_step(self, from: Cell, goal: Cell) -> Step {
   from_tile = @grid.tile_at(from) else return :unreachable
   goal_tile = @grid.tile_at(goal) else return :unreachable
   (here, there) = (@seats[from_tile], @seats[goal_tile])
-  if there.first_row == no_row or there.first_row != here.first_row { return :unreachable }
+  if there.region == no_region or there.region != here.region { return :unreachable }
   if from_tile == goal_tile { return :arrived }
-  :move(@shelf.look_up(here.row, there.row - there.first_row))
+  :move(@shelf.look_up(here.row, there.rank))
 }
 
 // Whether there's a route. This takes constant time, and reads no row.
@@ -111,7 +113,7 @@ pub fn Table.route(self, from: Cell, goal: Cell) -> Route? {
   }
 
   goal_tile = goal.y * @grid.width + goal.x
-  rank = @seats[goal_tile].row - @seats[goal_tile].first_row
+  rank = @seats[goal_tile].rank
   var cells = List<Cell>(), cost = 0, cell = from, tile = from.y * @grid.width + from.x
   cells.reserve((goal.x - from.x).abs() + (goal.y - from.y).abs())
 
@@ -136,10 +138,10 @@ pub fn Table.route(self, from: Cell, goal: Cell) -> Route? {
 pub fn Table.run_count(self) -> Size { @shelf.run_count() }
 
 fn Table.region_at(self, cell: Cell) -> u32? {
-  region = @seats[try @grid.tile_at(cell)].first_row
-  if region == no_row { none } else { region }
+  region = @seats[try @grid.tile_at(cell)].region
+  if region == no_region { none } else { region }
 }
 
 fn Table.row_size(self, tile: Size) -> Size {
-  if @seats[tile].row == no_row { 0 } else { @shelf.size_of(@seats[tile].row) }
+  if @seats[tile].region == no_region { 0 } else { @shelf.size_of(@seats[tile].row) }
 }

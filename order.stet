@@ -29,6 +29,9 @@ pub fn Order.of(grid: Grid) -> Order {
   Order { places, regions }
 }
 
+// Returns the number of tiles in an open tile's region.
+pub fn Order.region_size(self, tile: Size) -> Size { @regions[@places[tile].region].size }
+
 // Gives a place to each tile that can be reached from `first`, and returns those tiles in order.
 fn flood(grid: Grid, first: Size, region: u32, edit places: [Place]) -> List<u32> {
   depth = u64(max(grid.width, grid.height) - 1).bit_width()

@@ -87,28 +87,21 @@ fn read_table(body: [u8]) -> Table {
   if not input.is_at_end() { fail BadBytes.damaged }
 
   order = Order.of(grid)
-  is_damaged = parallel.filled_by(saved_rows.size.ceil_div(tiles_per_job), job => {
-    for tile in job * tiles_per_job..min((job + 1) * tiles_per_job, saved_rows.size) {
-      region = order.places[tile].region
-      region_size = if region == no_region { 0 } else { order.regions[region].size }
-      if not is_usable(saved_rows[tile], graph.allowed_moves(grid, tile), region_size) {
-        return true
+  for tile, saved in saved_rows {
+    if grid.costs[tile] == grids.wall and not saved.is_empty() { fail BadBytes.damaged }
+  }
+
+  Table.of(
+    grid,
+    order,
+    tile => saved_rows[tile].size / 4,
+    (tile, edit row) => {
+      read_runs(saved_rows[tile], edit row)
+      if not is_usable(row, graph.allowed_moves(grid, tile), order.region_size(tile)) {
+        fail BadBytes.damaged
       }
-    }
-
-    false
-  })
-
-  if is_damaged.has(true) { fail BadBytes.damaged }
-  (seats, tiles) = seats_of(order)
-  var starts: List<Size> = [0]
-  for i, tile in tiles { starts.push(starts[i] + saved_rows[tile].size / 4) }
-  shelf = Shelf.of(
-    starts,
-    largest_region_size(order),
-    (row, edit out) => read_runs(saved_rows[tiles[row]], edit out),
+    },
   )
-  Table { grid, seats, shelf }
 }
 
 simd fn read_runs(saved: [u8], edit out: [Run]) {
@@ -128,18 +121,17 @@ fn read_grid(edit input: cursor.Cursor) -> Grid {
 }
 
 // Whether a row has exactly one move for each tile of its region, and all of them are allowed.
-simd fn is_usable(saved: [u8], allowed: MoveSet, region_size: Size) -> Bool {
-  if region_size <= 1 or saved.is_empty() { return region_size <= 1 and saved.is_empty() }
-  (first, last) = (saved.load_le32(0), saved.load_le32(saved.size - 4))
+simd fn is_usable(row: [Run], allowed: MoveSet, region_size: Size) -> Bool {
+  if region_size == 1 { return row.is_empty() }
+  first = row.first() else return false
   var used = u32(1) << (first & 7), disorder = u32(0)
-  for i in 1..saved.size / 4 {
-    (before, run) = (saved.load_le32(4 * i - 4), saved.load_le32(4 * i))
-    used |= u32(1) << (run & 7)
-    disorder |= if (before | 7) < run { 0 } else { 1 }
+  for i in 1..row.size {
+    used |= u32(1) << (row[i] & 7)
+    disorder |= if (row[i - 1] | 7) < row[i] { 0 } else { 1 }
   }
 
   runs.start_of(first) == 0
-    and runs.start_of(last) < region_size
+    and runs.start_of(row[row.size - 1]) < region_size
     and disorder == 0
     and used & ~u32(allowed) == 0
 }

@@ -16,109 +16,124 @@ pub const page_size = 1 << page_bits
 const window_bits = 6
 const window_size = 1 << window_bits
 
-// Row i is runs[starts[i]..starts[i + 1]].
+// Row i is runs[starts[i]..starts[i + 1]], and i is its handle.
 pub data Plain { starts: List<Size>, runs: List<Run> }
 
-// Page p of row i begins at runs[starts[i * page_count + p]], and ends where the next one begins.
-// `runs` has one item of padding before the first row, and `window_size` after the last.
-pub data Paged { page_count: Size, starts: List<u32>, runs: List<u16> }
+// A row's handle is its position in `items`. It begins with a header, which says how far from there
+// each page begins, and then where the row ends. The last row is followed by a window of padding.
+pub data Paged { items: List<u16>, run_count: Size }
 
 pub type Shelf = plain(Plain) | paged(Paged)
+
+// The number of runs in a row, and of the destinations that it covers.
+pub data Shape { run_count: u32, rank_count: u32 }
+
+fn Shape.header_size(self) -> Size { Int(@rank_count).ceil_div(page_size) + 1 }
+
+fn Shape.paged_size(self) -> Size { @header_size() + @run_count }
 
 // Cores take this many rows at a time.
 const rows_per_job = 1024
 
-// Row i is to have the runs from number `starts[i]` up to `starts[i + 1]`, which `read` copies out
-// when it's given i. They have to ascend, and start below `rank_count`.
-pub inline fn Shelf.of(
-  take starts: List<Size>,
-  rank_count: Size,
-  read: pure fn(Size, edit [Run]),
-) -> Shelf {
-  (row_count, run_count) = (starts.size - 1, starts[starts.size - 1])
-  page_count = rank_count.ceil_div(page_size)
-  bounds = List.filled_by(
-    row_count.ceil_div(rows_per_job) + 1,
-    job => starts[min(job * rows_per_job, row_count)],
-  )
-  if run_count >= u32.max_value()
-      or 4 * page_count * row_count + 2 * run_count > 8 * row_count + 4 * run_count {
-    var all = List.filled(run_count, u32(0))
-    parallel.parts(edit all, bounds, (job, edit part) => {
-      for row in job * rows_per_job..min((job + 1) * rows_per_job, row_count) {
-        read(row, edit part[starts[row] - bounds[job]..starts[row + 1] - bounds[job]])
+// Returns a shelf, and each row's handle on it. `read` copies out the row whose number it's given.
+// Its runs have to ascend from rank 0, and to fit its shape.
+pub fn Shelf.of<E>(shapes: [Shape], read: pure fn(Size, edit [Run]) fails E) -> (Shelf, List<u32>)
+    fails E {
+  var run_count: Size = 0, paged_size: Size = 0, longest: Size = 0
+  for shape in shapes {
+    run_count += shape.run_count
+    paged_size += shape.paged_size()
+    longest = max(longest, shape.paged_size())
+  }
+
+  can_page = paged_size <= u32.max_value() and longest <= u16.max_value()
+  if can_page and 2 * paged_size <= 8 * shapes.size + 4 * run_count {
+    starts = running_totals(shapes, shape => shape.paged_size())
+    var items = List.filled(paged_size + window_size, u16(0))
+    parallel.parts(edit items, job_bounds(starts), (job, edit part) => {
+      first = job * rows_per_job
+      var buffer = List.filled(longest, u32(0))
+      for row in first..min(first + rows_per_job, shapes.size) {
+        edit whole = buffer[..shapes[row].run_count]
+        read(row, edit whole)
+        divide(whole, edit part[starts[row] - starts[first]..starts[row + 1] - starts[first]])
       }
     })
 
-    return :plain(Plain { starts, runs: all })
+    return (:paged(Paged { items, run_count }), starts[..shapes.size].map(start => u32(start)))
   }
 
-  var lows = List.filled(1 + run_count + window_size, u16(0))
-  page_starts = parallel.map_parts(edit lows[1..], bounds, (job, edit part) => {
-    (first, end) = (job * rows_per_job, min((job + 1) * rows_per_job, row_count))
-    var found = List.filled((end - first) * page_count, u32(0)), whole = List<Run>()
-    for row in first..end {
-      size = starts[row + 1] - starts[row]
-      whole.grow_to(size, 0)
-      read(row, edit whole[..size])
-      divide(
-        whole[..size],
-        u32(1 + starts[row]),
-        edit part[starts[row] - bounds[job]..][..size],
-        edit found.chunk(row - first, page_count),
-      )
+  starts = running_totals(shapes, shape => shape.run_count)
+  var all = List.filled(run_count, u32(0))
+  parallel.parts(edit all, job_bounds(starts), (job, edit part) => {
+    first = job * rows_per_job
+    for row in first..min(first + rows_per_job, shapes.size) {
+      read(row, edit part[starts[row] - starts[first]..starts[row + 1] - starts[first]])
     }
-
-    found
   })
 
-  var all_starts = List<u32>()
-  all_starts.reserve_exact(row_count * page_count + 1)
-  for found in take page_starts { all_starts.extend(found) }
-  all_starts.push(u32(1 + run_count))
-  :paged(Paged { page_count, starts: all_starts, runs: lows })
+  (:plain(Plain { starts, runs: all }), List.filled_by(shapes.size, row => u32(row)))
 }
 
-// Keeps the low half of each run of a row that begins at `start`, and notes where each page begins.
-simd fn divide(row: [Run], start: u32, edit lows: [u16], edit page_starts: [u32]) {
-  require lows.size == row.size
+// Returns where each row starts, and then where the last one ends.
+fn running_totals(shapes: [Shape], size_of: fn(Shape) -> Int) -> List<Size> {
+  var starts = List<Size>.filled(shapes.size + 1, 0)
+  for i, shape in shapes { starts[i + 1] = starts[i] + size_of(shape) }
+  starts
+}
 
-  for i, run in row { lows[i] = u16.wrap(run) }
-  page_starts.fill(start + u32(row.size))
-  for i, run in reverse row { page_starts[run >> 16] = start + u32(i) }
-  for page in reverse 1..page_starts.size {
-    page_starts[page - 1] = min(page_starts[page - 1], page_starts[page])
-  }
+fn job_bounds(starts: [Size]) -> List<Int> {
+  row_count = starts.size - 1
+  List.filled_by(
+    row_count.ceil_div(rows_per_job) + 1,
+    job => starts[min(job * rows_per_job, row_count)],
+  )
+}
+
+// Writes a row's header, and then the low half of each of its runs.
+simd fn divide(row: [Run], edit paged: [u16]) {
+  (size, header_size) = (u16(paged.size), paged.size - row.size)
+  paged.edit_split(header_size, (edit header, edit lows) => {
+    for i, edit low in lows[..row.size] { low = u16.wrap(row[i]) }
+    header.fill(size)
+    for i, run in reverse row { header[run >> 16] = u16(header_size + i) }
+
+    // A page with no runs begins where the next one does.
+    for page in reverse 1..header.size { header[page - 1] = min(header[page - 1], header[page]) }
+  })
 }
 
 pub fn Shelf.run_count(self) -> Size {
   match self {
     :plain(plain) => plain.runs.size
-    :paged(paged) => paged.runs.size - 1 - window_size
+    :paged(paged) => paged.run_count
   }
 }
 
-pub fn Shelf.size_of(self, row: Size) -> Size {
+// Returns the number of runs in a row.
+pub inline fn Shelf.size_of(self, handle: Size) -> Size {
   match self {
-    :plain(plain) => plain.starts[row + 1] - plain.starts[row]
-    :paged(paged) =>
-      paged.starts[(row + 1) * paged.page_count] - paged.starts[row * paged.page_count]
+    :plain(plain) => plain.starts[handle + 1] - plain.starts[handle]
+    :paged(paged) => {
+      header_size = Int(paged.items[handle])
+      paged.items[handle + header_size - 1] - header_size
+    }
   }
 }
 
 // Writes a row's runs, in four little-endian bytes each.
-pub simd fn Shelf.write(self, row: Size, edit out: [u8]) {
+pub simd fn Shelf.write(self, handle: Size, edit out: [u8]) {
   match self {
     :plain(plain) => {
-      for i, run in plain.runs[plain.starts[row]..plain.starts[row + 1]] {
+      for i, run in plain.runs[plain.starts[handle]..plain.starts[handle + 1]] {
         out.store_le32(4 * i, run)
       }
     }
     :paged(paged) => {
-      starts = paged.starts[row * paged.page_count..][..paged.page_count + 1]
-      for page in 0..paged.page_count {
-        edit to = out[4 * (starts[page] - starts[0])..]
-        for i, low in paged.runs[starts[page]..starts[page + 1]] {
+      row = paged.items[handle..]
+      for page in 0..row[0] - 1 {
+        edit to = out[4 * Int(row[page] - row[0])..]
+        for i, low in row[row[page]..row[page + 1]] {
           to.store_le32(4 * i, (u32(page) << 16) | low)
         }
       }
@@ -127,33 +142,34 @@ pub simd fn Shelf.write(self, row: Size, edit out: [u8]) {
 }
 
 // Returns the move that a row has for the destination with this rank.
-pub inline fn Shelf.look_up(self, row: Size, rank: Rank) -> Direction {
+pub inline fn Shelf.look_up(self, handle: Size, rank: Rank) -> Direction {
   match self {
-    :paged(paged) => paged.look_up(row, rank)
-    :plain(plain) => runs.look_up(plain.runs[plain.starts[row]..plain.starts[row + 1]], rank)
+    :paged(paged) => paged.look_up(handle, rank)
+    :plain(plain) => runs.look_up(plain.runs[plain.starts[handle]..plain.starts[handle + 1]], rank)
   }
 }
 
 // A binary search that begins at the run just before the destination's page, since that one covers
 // the destination if no run of the page starts in time.
-inline fn Paged.look_up(self, row: Size, rank: Rank) -> Direction {
-  page = row * @page_count + (rank >> page_bits)
-  (start, end) = (Int(@starts[page]), Int(@starts[page + 1]))
+inline fn Paged.look_up(self, handle: Size, rank: Rank) -> Direction {
+  // A row is seldom in the cache. This fetches all of a usual one, while the header is on its way.
+  for line in 1..=6 { @items.prefetch(handle + 32 * line) }
+
+  page = handle + (rank >> page_bits)
+  (start, end) = (Int(@items[page]), Int(@items[page + 1]))
   key = u16((rank & (page_size - 1)) * 8 + 7)
-  @runs.prefetch(start - 1)
-  @runs.prefetch(end - 1)
 
   // The answer is the run at `first`, or one of the `rest` after it.
-  var first = start - 1, rest: Size = end - start
+  var first = handle + start - 1, rest: Size = end - start
   while rest >= window_size {
     half = (rest + 1) >> 1
-    first = if @runs[first + half] <= key { first + half } else { first }
+    first = if @items[first + half] <= key { first + half } else { first }
     rest -= half
   }
 
   // The last halvings are always all done, even if they have nothing left to halve. With no branch
   // to guess wrong, the processor can start on the next character while this one waits for memory.
-  window = @runs[first..first + window_size]
+  window = @items[first..first + window_size]
   var at = 0
   for level in 0..window_bits {
     middle = at + ((rest + (1 << level)) >> (level + 1))

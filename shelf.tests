@@ -18,26 +18,25 @@ fn random_rows(rank_count: Size, most_runs: Size, edit rng: random.Rng) -> List<
   })
 }
 
-fn shelf_of(rows: [List<Run>], rank_count: Size) -> Shelf {
-  var starts: List<Size> = [0]
-  for i, row in rows { starts.push(starts[i] + row.size) }
-  Shelf.of(starts, rank_count, (row, edit out) => out.copy_from(rows[row]))
+fn shelf_of(rows: [List<Run>], rank_count: Size) -> (Shelf, List<u32>) {
+  shapes = rows.map(row => Shape { run_count: u32(row.size), rank_count: u32(rank_count) })
+  Shelf.of(shapes, (row, edit out) => out.copy_from(rows[row]))
 }
 
 test "a shelf gives back its rows, and the move that a plain scan finds" (seed: Int) {
   var rng = random.new(seed)
   rank_count = rng.between(1, 1 << rng.between(0, 20))
   rows = random_rows(rank_count, 1 << rng.between(0, 8), edit rng)
-  shelf = shelf_of(rows, rank_count)
+  (shelf, handles) = shelf_of(rows, rank_count)
   expect shelf.run_count() == rows.sum(row => row.size)
   for i, row in rows {
-    var written = List.filled(4 * shelf.size_of(i), u8(0))
-    shelf.write(i, edit written)
+    var written = List.filled(4 * shelf.size_of(handles[i]), u8(0))
+    shelf.write(handles[i], edit written)
     expect written.load_le32s(run => run) == row
     for run in row {
       for rank in [start_of(run) - 1, start_of(run), rng.below(rank_count), rank_count - 1] {
         covering = row.last_where(it => start_of(it) <= rank) else continue
-        expect shelf.look_up(i, rank) == runs.direction_of(covering)
+        expect shelf.look_up(handles[i], rank) == runs.direction_of(covering)
       }
     }
   }
@@ -45,12 +44,15 @@ test "a shelf gives back its rows, and the move that a plain scan finds" (seed: 
 
 test "a shelf is paged only if that makes it smaller" {
   row = List.filled_by(40, i => pack(3 * i, :east))
-  expect shelf_of([row], 8 * page_size) is :paged(_)
-  expect shelf_of([row], 100 * page_size) is :plain(_)
+  expect shelf_of([row], 8 * page_size).0 is :paged(_)
+  expect shelf_of([row], 100 * page_size).0 is :plain(_)
 }
 
-test "a page may have a run for every rank" {
-  row = List.filled_by(2 * page_size + 1, rank => pack(rank, Direction.all[rank % 7]))
-  shelf = shelf_of([[], row], row.size)
-  for rank in 0..row.size { expect shelf.look_up(1, rank) == Direction.all[rank % 7] }
+// The first size is the longest row that a header can describe.
+test "a row may have a run for every rank" {
+  row = List.filled_by(each(0xffff - 9, 0xffff - 8), rank => pack(rank, Direction.all[rank % 7]))
+  (shelf, handles) = shelf_of([[], row], row.size)
+  for rank in 0..row.size {
+    expect shelf.look_up(handles[1], rank) == Direction.all[rank % 7]
+  }
 }
