@@ -19,10 +19,10 @@ pub data Order { places: List<Place>, regions: List<List<u32>> }
 
 pub fn Order.of(grid: Grid) -> Order {
   var places = List.filled(grid.costs.size, Place { region: no_region, rank: 0 })
-  var regions = List<List<u32>>()
+  var regions = List<List<u32>>(), waiting = List.filled(64, List<u32>())
   for tile, cost in grid.costs {
     if cost != wall and places[tile].region == no_region {
-      regions.push(flood(grid, tile, u32(regions.size), edit places))
+      regions.push(flood(grid, tile, u32(regions.size), edit places, edit waiting))
     }
   }
 
@@ -33,25 +33,41 @@ pub fn Order.of(grid: Grid) -> Order {
 pub fn Order.region_size(self, tile: Size) -> Size { @regions[@places[tile].region].size }
 
 // Gives a place to each tile that can be reached from `first`, and returns those tiles in order.
-fn flood(grid: Grid, first: Size, region: u32, edit places: [Place]) -> List<u32> {
+//
+// waiting[n] is a stack of the tiles that are a step away, within a block of 2^n curve positions.
+// The stacks are empty before and after.
+fn flood(
+  grid: Grid,
+  first: Size,
+  region: u32,
+  edit places: [Place],
+  edit waiting: [List<u32>],
+) -> List<u32> {
   depth = u64(max(grid.width, grid.height) - 1).bit_width()
-
-  // waiting[n] is a stack of the tiles that are a step away, within a block of 2^n curve positions.
-  var waiting = List.filled(2 * depth + 1, List<u32>()), tiles = List<u32>()
+  var tiles = List<u32>(), levels_in_use = u64(1)
   waiting[0].push(u32(first))
-  while pop_nearest(edit waiting) is some(tile) {
+  while levels_in_use != 0 {
+    level = levels_in_use.trailing_zeros()
+    tile = waiting[level].pop() else panic("this stack is in use")
+    levels_in_use ^= u64(Int(waiting[level].is_empty())) << level
     if places[tile].region != no_region { continue }
     places[tile] = Place { region, rank: u32(tiles.size) }
     tiles.push(tile)
 
     // No diagonal step cuts a corner, so straight steps reach all that diagonal ones do.
-    cell = grid.cell_at(tile)
-    position = hilbert_position(cell, depth)
+    (x, y) = (Int(tile % u32(grid.width)), Int(tile / u32(grid.width)))
+    turns = turns_at(x, y, depth)
     for direction in [Direction.north, :east, :south, :west] {
-      next = cell.moved(direction)
+      next = Cell { x: x + direction.dx, y: y + direction.dy }
       next_tile = grid.tile_at(next) else continue
-      if grid.costs[next_tile] != wall and places[next_tile].region == no_region {
-        waiting[(position ^ hilbert_position(next, depth)).bit_width()].push(u32(next_tile))
+      if (grid.costs[next_tile] != wall) & (places[next_tile].region == no_region) {
+        // The step crosses the middle of a square whose side is 2^(scale + 1). The curve does one
+        // half of that before the other, so a step that stays in its half is in a smaller block.
+        scale = ((x ^ next.x) | (y ^ next.y)).bit_width() - 1
+        changes_half = ((turns >> scale) & 1 == 1) == (direction.dx == 0)
+        next_level = 2 * scale + 1 + Int(changes_half)
+        waiting[next_level].push(u32(next_tile))
+        levels_in_use |= u64(1) << next_level
       }
     }
   }
@@ -59,24 +75,21 @@ fn flood(grid: Grid, first: Size, region: u32, edit places: [Place]) -> List<u32
   tiles
 }
 
-fn pop_nearest(edit waiting: [List<u32>]) -> u32? {
-  level = try waiting.find_where(stack => not stack.is_empty())
-  waiting[level].pop()
-}
-
-// Returns how far a cell is along the Hilbert curve that fills a square with sides of 2^depth.
-fn hilbert_position(cell: Cell, depth: Int) -> u64 {
-  var x = u64(cell.x), y = u64(cell.y), position = u64(0)
+// The Hilbert curve that fills a square with sides of 2^depth does its left half and then its
+// right. Bit n of the result is set if, in the cell's square with sides of 2^(n + 1), the curve is
+// turned so that its halves are the top and the bottom.
+inline fn turns_at(x: Int, y: Int, depth: Int) -> Int {
+  var turns = 0, is_turned = 0, is_flipped = 0
   for level in reverse 0..depth {
-    right = (x >> level) & 1
-    lower = (y >> level) & 1
-    position = (position << 2) | ((3 * right) ^ lower)
+    turns = 2 * turns + is_turned
+    (x_bit, y_bit) = ((x >> level) & 1, (y >> level) & 1)
+    change = ((x_bit ^ y_bit) & is_turned) ^ is_flipped
+    (is_right, is_upper) = (x_bit ^ change, y_bit ^ change ^ 1)
 
     // In the upper quadrants the curve is mirrored, so that its ends meet the lower ones'.
-    if lower == 0 {
-      (x, y) = if right == 0 { (y, x) } else { (~y, ~x) }
-    }
+    is_turned ^= is_upper
+    is_flipped ^= is_upper & is_right
   }
 
-  position
+  turns
 }
