@@ -5,6 +5,7 @@
 
 import masks
 import parallel
+import cpu/simd512
 import ./atlas { Atlas }
 import ./graph { Node, Region }
 import ./matrix { Cost, Matrix }
@@ -65,7 +66,15 @@ fn batches_in<T: Cost>(
 ) -> List<Batch> {
   var batches = List<Batch>()
   if part.end - part.start <= limits.job or part.halves.is_empty() {
-    add_batches(part, Outlook.of(part, whole, region), region.nodes, limits, edit batches)
+    var turns = List<Turn>()
+    add_batches(
+      part,
+      Outlook.of(part, whole, region),
+      region.nodes,
+      limits,
+      edit batches,
+      edit turns,
+    )
   } else {
     for found in take parallel.map(part.halves, half => batches_in(half, whole, region, limits)) {
       batches.append(found)
@@ -82,13 +91,21 @@ fn add_batches<T: Cost>(
   nodes: [Node],
   limits: Limits,
   edit batches: List<Batch>,
+  edit turns: List<Turn>,
 ) {
   size = part.end - part.start
   if size <= limits.batch or part.halves.is_empty() {
     best = moves.best_moves(view, part, nodes)
     for lane in 0..size by lane_count {
       batches.push(
-        compress(best, lane, min(lane_count, size - lane), view.stretches, part.start + lane)
+        compress(
+          best,
+          lane,
+          min(lane_count, size - lane),
+          view.stretches,
+          part.start + lane,
+          edit turns,
+        )
       )
     }
 
@@ -96,62 +113,84 @@ fn add_batches<T: Cost>(
   }
 
   for side, half_view in take view.split(part, nodes) {
-    add_batches(part.halves[side], half_view, nodes, limits, edit batches)
+    add_batches(part.halves[side], half_view, nodes, limits, edit batches, edit turns)
   }
 }
 
-// Where some runs end, which are those of the lanes in `lanes`. `common` has the moves that suit
-// all of each.
-data Ending { lanes: u64, next_start: u32, common: [MoveSet; lane_count] }
+// Where the runs of the lanes in `lanes` end. `common` has the moves that suit all of each.
+data Ending { common: [MoveSet; lane_count], lanes: u64, next_start: u32 }
+
+// One lane's share of an Ending.
+data Turn { lane: u8, common: MoveSet, next_start: u32 }
+
+// Stretches are read this many at a time, so that their endings stay in the cache.
+const stretches_at_once = 128
 
 // Returns, for each of `size` lanes from `first_lane` on, the row with the fewest runs that gives
-// each destination one of its best moves.
+// each destination one of its best moves. `turns` is scratch space.
 //
 // A run goes on for as long as some move is best for all of it. Ending it sooner couldn't help,
-// since that only leaves more for the other runs to cover.
+// since that only leaves more for the other runs to cover. Nobody can guess where runs will end, so
+// these loops write down more than they keep, and don't branch.
 simd fn compress(
   best: Matrix<MoveSet>,
   first_lane: Size,
   size: Size,
   stretches: [Stretch],
   start: Size,
+  edit turns: List<Turn>,
 ) -> Batch {
+  simd512.enable()
   used = u64.max_value() >> (lane_count - size)
-  var common = [any_move; lane_count]
-  var endings = List.filled(stretches.size + 1, Ending { lanes: 0, next_start: 0, common })
-  var count: Size = 0
-  for stretch in stretches {
-    here = best.items[stretch.row * best.stride + first_lane..][..lane_count]
-    lanes = masks.bitmask_x64(k => common[k] & here[k] == 0) & used
-    endings[count] = Ending { lanes, next_start: stretch.start, common }
-    count += Int(lanes != 0)
-    for k in 0..lane_count {
-      common[k] = if common[k] & here[k] == 0 { here[k] } else { common[k] & here[k] }
+  var common = [any_move; lane_count], turn_count: Size = 0
+  var endings = [Ending { common, lanes: 0, next_start: 0 }; stretches_at_once]
+  for chunk in stretches.chunks(stretches_at_once) {
+    var count: Size = 0
+    for stretch in chunk {
+      here = best.items[stretch.row * best.stride + first_lane..][..lane_count]
+      lanes = masks.bitmask_x64(k => common[k] & here[k] == 0) & used
+      endings[count] = Ending { common, lanes, next_start: stretch.start }
+      count += Int(lanes != 0)
+      for k in 0..lane_count {
+        common[k] = if common[k] & here[k] == 0 { here[k] } else { common[k] & here[k] }
+      }
+    }
+
+    turns.grow_to(turn_count + (count + 1) * lane_count, Turn { lane: 0, common: 0, next_start: 0 })
+    for ending in endings[..count] {
+      var lanes = ending.lanes, at = turn_count
+      turn_count += lanes.count_ones()
+      while at < turn_count {
+        for edit turn in turns[at..at + 8] {
+          lane = lanes.trailing_zeros() % lane_count
+          turn = Turn { lane: u8(lane), common: ending.common[lane], next_start: ending.next_start }
+          lanes = masks.clear_first_set_bit(lanes)
+        }
+
+        at += 8
+      }
     }
   }
 
-  endings[count] = Ending { lanes: used, next_start: 0, common }
-  var sizes = [u32(0); lane_count]
-  for ending in endings[..count + 1] {
-    for k in 0..lane_count { sizes[k] += u32((ending.lanes >> k) & 1) }
-  }
+  // Each lane also has a last run, which no turn ends.
+  var sizes = [1; 256]
+  for turn in turns[..turn_count] { sizes[turn.lane] += 1 }
 
-  var bounds: List<Size> = [0], next = [0; lane_count], starts = [u32(0); lane_count]
+  var bounds = List<Size>.filled(size + 1, 0), next = [0; 256], starts = [u32(0); 256]
   for lane in 0..size {
     next[lane] = bounds[lane]
-    bounds.push(bounds[lane] + sizes[lane])
+    bounds[lane + 1] = bounds[lane] + sizes[lane]
   }
 
   var all_runs = List.filled(bounds[size], u32(0))
-  for ending in endings[..count + 1] {
-    var lanes = ending.lanes
-    while lanes != 0 {
-      lane = masks.first_set_bit(lanes)
-      all_runs[next[lane]] = starts[lane] * 8 + u32(ending.common[lane].trailing_zeros())
-      next[lane] += 1
-      starts[lane] = ending.next_start
-      lanes = masks.clear_first_set_bit(lanes)
-    }
+  for turn in turns[..turn_count] {
+    all_runs[next[turn.lane]] = starts[turn.lane] * 8 + u32(turn.common.trailing_zeros())
+    next[turn.lane] += 1
+    starts[turn.lane] = turn.next_start
+  }
+
+  for lane in 0..size {
+    all_runs[next[lane]] = starts[lane] * 8 + u32(common[lane].trailing_zeros())
   }
 
   Batch { start, bounds, runs: all_runs }

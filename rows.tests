@@ -53,7 +53,8 @@ fn compress_one(best: [Choice]) -> List<Run> {
   var sets = Matrix { stride: lane_count, items: List.filled(best.size * lane_count, any_move) }
   for rank, choice in best { sets.at(rank, lane_count - 1) = choice }
   stretches = List.filled_by(best.size, rank => Stretch { start: u32(rank), row: u32(rank) })
-  batch = compress(sets, 0, lane_count, stretches, 0)
+  var turns = List<Turn>()
+  batch = compress(sets, 0, lane_count, stretches, 0, edit turns)
   batch.runs[batch.bounds[lane_count - 1]..]
 }
 
