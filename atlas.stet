@@ -6,7 +6,7 @@
 
 import parallel
 import ./graph { Node }
-import ./matrix { Cost, Matrix, cheaper, offer, offer_all }
+import ./matrix { Cost, Matrix, block_size, load_block, store_block, cheaper, offer, offer_all }
 import ./parts { Part, min_shared_size }
 
 // The nodes from `start` up to `end`.
@@ -217,20 +217,28 @@ fn Atlas.descend<T: Cost>(
   for side, half in @halves {
     var inner = Matrix<T>.new(half.gates.size, costs.stride)
     if climbs.get(side) is some(some(climb)) { inner.items.copy_from(climb.costs.items) }
-    for i, position in half.positions_above { inner.row(i).copy_from(costs.row(position)) }
-
-    // A route that isn't all in the half enters it for the last time at its border.
-    if half.border_size < half.gates.size {
-      legs = half.costs.legs(half.border_size, 0)
-      inner.items.edit_split(half.border_size * costs.stride, (edit border, edit rest) => {
-        offer_all(edit rest, border, costs.stride, legs)
-      })
-    }
-
+    half.enter(costs, edit inner)
     if climbs.get(side) is some(some(climb)) {
       half.descend(inner, climb.halves, visit)
     } else {
       half.descend(inner, [], visit)
     }
   }
+}
+
+// Lowers the routes to this part's gates, given the final ones to those of the part that it's half
+// of.
+simd fn Atlas.enter<T: Cost>(self, above: Matrix<T>, edit costs: Matrix<T>) {
+  stride = costs.stride
+  costs.items.edit_split(@border_size * stride, (edit border, edit rest) => {
+    for i, position in @positions_above {
+      (from, to) = (position * stride, i * stride)
+      for at in 0..stride by block_size {
+        store_block(edit border, to + at, load_block(above.items, from + at))
+      }
+    }
+
+    // A route that isn't all in the part enters it for the last time at its border.
+    offer_all(edit rest, border, stride, @costs.legs(@border_size, 0))
+  })
 }

@@ -2,6 +2,8 @@
 //
 // A matrix has a row for each place that routes end, and a lane for each place that they start.
 
+import cpu/simd512
+
 // Rows are padded to whole blocks, which are what vector code works on.
 pub const block_size = 32
 
@@ -43,8 +45,9 @@ u64 is Cost {
 pub data Matrix<T> { stride: Size, items: List<T> }
 
 // Returns a matrix with no routes in it.
-pub fn Matrix.new<T: Cost>(row_count: Size, lane_count: Size) -> Matrix<T> {
+pub simd fn Matrix.new<T: Cost>(row_count: Size, lane_count: Size) -> Matrix<T> {
   stride = lane_count.round_up(block_size)
+  simd512.enable()
   Matrix { stride, items: List.filled(row_count * stride, T.no_route()) }
 }
 
@@ -102,21 +105,15 @@ pub simd fn offer_all<T: Cost>(edit ends: [T], stops: [T], stride: Size, legs: L
     legs_2 = legs.items[(end + 2) * legs.stride..][..stop_count]
     legs_3 = legs.items[(end + 3) * legs.stride..][..stop_count]
 
-    // One block of each of four ends stays in a register, while all the stops go by.
-    for column in 0..stride by block_size {
-      var best = [[T.no_route(); block_size]; 4], at = column
-      for i in 0..4 { best[i] = load_block(ends, (end + i) * stride + column) }
-      for stop in 0..stop_count {
-        via = load_block(stops, at)
-        leg = [legs_0[stop], legs_1[stop], legs_2[stop], legs_3[stop]]
-        for i in 0..4 {
-          for k in 0..block_size { best[i][k] = cheaper(best[i][k], via[k].plus(leg[i])) }
-        }
+    edit four = ends[end * stride..(end + 4) * stride]
+    var column: Size = 0
+    while column + 2 * block_size <= stride {
+      offer_tile<T, 2>(edit four, stops, stride, column, legs_0, legs_1, legs_2, legs_3)
+      column += 2 * block_size
+    }
 
-        at += stride
-      }
-
-      for i in 0..4 { store_block(edit ends, (end + i) * stride + column, best[i]) }
+    if column < stride {
+      offer_tile<T, 1>(edit four, stops, stride, column, legs_0, legs_1, legs_2, legs_3)
     }
 
     end += 4
@@ -134,5 +131,41 @@ pub simd fn offer_all<T: Cost>(edit ends: [T], stops: [T], stride: Size, legs: L
 
       store_block(edit ends, last * stride + column, best)
     }
+  }
+}
+
+// Does n blocks of each of four ends, which stay in registers while all the stops go by.
+inline fn offer_tile<T: Cost, n>(
+  edit ends: [T],
+  stops: [T],
+  stride: Size,
+  column: Size,
+  legs_0: [T],
+  legs_1: [T],
+  legs_2: [T],
+  legs_3: [T],
+) {
+  var best = [[T.no_route(); block_size]; 4 * n], at = column
+  for i in 0..4 * n {
+    best[i] = load_block(ends, i / n * stride + column + i % n * block_size)
+  }
+
+  for stop in 0..legs_0.size {
+    via = stops[at..at + n * block_size]
+    leg = [legs_0[stop], legs_1[stop], legs_2[stop], legs_3[stop]]
+    for j in 0..n {
+      before = load_block(via, j * block_size)
+      for i in 0..4 {
+        for k in 0..block_size {
+          best[i * n + j][k] = cheaper(best[i * n + j][k], before[k].plus(leg[i]))
+        }
+      }
+    }
+
+    at += stride
+  }
+
+  for i in 0..4 * n {
+    store_block(edit ends, i / n * stride + column + i % n * block_size, best[i])
   }
 }
