@@ -31,6 +31,9 @@ pub type Atlas<T> {
 
 pub inline fn Atlas.has(self, node: Int) -> Bool { (@start <= node) & (node < @end) }
 
+// Whether the part has at most `size` nodes, or else can't be made any smaller.
+pub fn Atlas.is_within(self, size: Size) -> Bool { @end - @start <= size or @halves.is_empty() }
+
 pub fn Atlas.border(self) -> [u32] { @gates[..@border_size] }
 
 // allow(may-not-terminate): it follows the tree of parts

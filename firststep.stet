@@ -13,7 +13,7 @@ import parallel
 import ./graph
 import ./grid as grids
 import ./order { Order, no_region }
-import ./rows
+import ./rows { Batch }
 import ./runs { MoveSet, Run }
 import ./shelf { Shape, Shelf }
 
@@ -65,24 +65,36 @@ pub fn Table.build(take grid: Grid) -> Table {
     (rows.rows_of(region), region.ranks)
   })
 
-  var by_tile = List<[Run]>.filled(grid.costs.size, [])
-  for region, (batches, ranks) in built {
+  var batches = List<Batch>(), found = List.filled(grid.costs.size, Found {})
+  for region, (region_batches, ranks) in take built {
     tiles = order.regions[region]
-    for batch in batches {
-      for i in 1..batch.bounds.size {
-        by_tile[tiles[ranks[batch.start + i - 1]]] =
-          batch.runs[batch.bounds[i - 1]..batch.bounds[i]]
+    for batch in take region_batches {
+      for i, handle in batch.handles {
+        found[tiles[ranks[batch.start + i]]] = Found {
+          batch: u32(batches.size),
+          handle,
+          run_count: batch.shapes[i].run_count,
+        }
       }
+
+      batches.push(batch)
     }
   }
 
   Table.of(
     grid,
     order,
-    tile => by_tile[tile].size,
-    (tile, edit out) => out.copy_from(by_tile[tile]),
+    tile => found[tile].run_count,
+    (tile, edit out) => {
+      if not out.is_empty() {
+        batches[found[tile].batch].shelf.read(found[tile].handle, edit out)
+      }
+    },
   )
 }
+
+// Where a build has put a tile's row, if it has any runs.
+data Found { batch: u32 = 0, handle: u32 = 0, run_count: u32 = 0 }
 
 // Returns the first move of a cheapest route. No route starts or ends in a wall or off the map.
 pub inline fn Table.next_step(self, from: Cell, goal: Cell) -> Step {

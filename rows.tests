@@ -2,7 +2,7 @@ import random
 import ./grid { Direction, Grid, Movement }
 import ./model
 import ./order { Order }
-import ./runs { look_up, pack }
+import ./runs { MoveSet, Run, any_move, pack }
 
 // Returns all the first moves that begin a cheapest route to each tile, by Dijkstra's algorithm.
 fn plain_best_moves(grid: Grid, source: Size) -> List<MoveSet> {
@@ -45,29 +45,6 @@ fn plain_compress(best: [MoveSet]) -> List<Run> {
   row
 }
 
-// Each node of a region has at least one best move.
-type Choice = u8 where it != 0
-
-// Compresses the sets in the last lane, with nothing to do in the others.
-fn compress_one(best: [Choice]) -> List<Run> {
-  var sets = Matrix { stride: lane_count, items: List.filled(best.size * lane_count, any_move) }
-  for rank, choice in best { sets.at(rank, lane_count - 1) = choice }
-  stretches = List.filled_by(best.size, rank => Stretch { start: u32(rank), row: u32(rank) })
-  var turns = List<Turn>()
-  batch = compress(sets, 0, lane_count, stretches, 0, edit turns)
-  batch.runs[batch.bounds[lane_count - 1]..]
-}
-
-test "ties make runs longer" {
-  // Taking the first of each destination's best moves would need four runs.
-  expect compress_one([0b011, 0b010, 0b111, 0b100]) == [pack(0, :east), pack(3, :south)]
-}
-
-test "a row gives each destination one of its best moves" (best: List<Choice>) {
-  row = compress_one(best)
-  for rank, moves in best { expect (moves >> Int(look_up(row, rank))) & 1 == 1 }
-}
-
 // Compares the row of every `interval`th node of the map's largest region with the plain version's.
 fn expect_plain_rows(grid: Grid, interval: Size, build: fn(Region) -> List<Batch>) {
   order = Order.of(grid)
@@ -77,11 +54,12 @@ fn expect_plain_rows(grid: Grid, interval: Size, build: fn(Region) -> List<Batch
   var node = 0
   for batch in build(region) {
     expect batch.start == node
-    for i in 1..batch.bounds.size {
+    for handle in batch.handles {
       if node % interval == 0 {
         best = plain_best_moves(grid, tiles[region.ranks[node]])
-        expect batch.runs[batch.bounds[i - 1]..batch.bounds[i]]
-          == plain_compress(tiles.map(tile => best[tile]))
+        var row = List.filled(batch.shelf.size_of(handle), u32(0))
+        batch.shelf.read(handle, edit row)
+        expect row == plain_compress(tiles.map(tile => best[tile]))
       }
 
       node += 1

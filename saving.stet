@@ -52,14 +52,13 @@ pub fn Table.to_bytes(self) -> List<u8> {
   out[..header.size].copy_from(header)
   out[header.size..bounds[0]].copy_from(@grid.costs)
   parallel.parts(edit out, bounds, (job, edit part) => {
-    var at: Size = 0
+    var at: Size = 0, buffer = List<Run>()
     for tile in job * tiles_per_job..min((job + 1) * tiles_per_job, tile_count) {
       size = @row_size(tile)
       part.store_le32(at, u32(size))
-      if size > 0 {
-        @shelf.write(@seats[tile].row, edit part[at + 4..][..4 * size])
-      }
-
+      buffer.grow_to(size, 0)
+      if size > 0 { @shelf.read(@seats[tile].row, edit buffer[..size]) }
+      write_runs(buffer[..size], edit part[at + 4..][..4 * size])
       at += 4 + 4 * size
     }
   })
@@ -102,6 +101,12 @@ fn read_table(body: [u8]) -> Table {
       }
     },
   )
+}
+
+simd fn write_runs(row: [Run], edit saved: [u8]) {
+  require saved.size == 4 * row.size
+
+  for i, run in row { saved.store_le32(4 * i, run) }
 }
 
 simd fn read_runs(saved: [u8], edit out: [Run]) {

@@ -121,21 +121,25 @@ pub inline fn Shelf.size_of(self, handle: Size) -> Size {
   }
 }
 
-// Writes a row's runs, in four little-endian bytes each.
-pub simd fn Shelf.write(self, handle: Size, edit out: [u8]) {
+// Copies out a row's runs.
+pub simd fn Shelf.read(self, handle: Size, edit out: [Run]) {
   match self {
-    :plain(plain) => {
-      for i, run in plain.runs[plain.starts[handle]..plain.starts[handle + 1]] {
-        out.store_le32(4 * i, run)
-      }
-    }
+    :plain(plain) => out.copy_from(plain.runs[plain.starts[handle]..plain.starts[handle + 1]])
     :paged(paged) => {
       row = paged.items[handle..]
-      for page in 0..row[0] - 1 {
-        edit to = out[4 * Int(row[page] - row[0])..]
-        for i, low in row[row[page]..row[page + 1]] {
-          to.store_le32(4 * i, (u32(page) << 16) | low)
-        }
+      header = row[..row[0]]
+      lows = row[header.size..header[header.size - 1]]
+
+      // Each page's number is noted where it begins, and carried on from there.
+      out.fill(0)
+      for page in 1..header.size - 1 {
+        if edit out.get(header[page] - header.size) is some(run) { run = u32(page) << 16 }
+      }
+
+      var high = u32(0)
+      for i, low in lows {
+        high = max(high, out[i])
+        out[i] = high | low
       }
     }
   }

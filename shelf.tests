@@ -30,9 +30,9 @@ test "a shelf gives back its rows, and the move that a plain scan finds" (seed: 
   (shelf, handles) = shelf_of(rows, rank_count)
   expect shelf.run_count() == rows.sum(row => row.size)
   for i, row in rows {
-    var written = List.filled(4 * shelf.size_of(handles[i]), u8(0))
-    shelf.write(handles[i], edit written)
-    expect written.load_le32s(run => run) == row
+    var copied = List.filled(shelf.size_of(handles[i]), u32(0))
+    shelf.read(handles[i], edit copied)
+    expect copied == row
     for run in row {
       for rank in [start_of(run) - 1, start_of(run), rng.below(rank_count), rank_count - 1] {
         covering = row.last_where(it => start_of(it) <= rank) else continue

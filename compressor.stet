@@ -1,0 +1,103 @@
+// Turns the best moves from a batch of sources into rows of runs, with one source in each vector
+// lane.
+
+import masks
+import cpu/simd512
+import ./matrix { Matrix }
+import ./moves { lane_count }
+import ./outlook { Stretch }
+import ./runs { MoveSet, Run, any_move }
+
+// Where the runs of the lanes in `lanes` end. `common` has the moves that suit all of each.
+data Ending { common: [MoveSet; lane_count], lanes: u64, next_start: u32 }
+
+// One lane's share of an Ending.
+data Turn { lane: u8, common: MoveSet, next_start: u32 }
+
+// Stretches are read this many at a time, so that their endings stay in the cache.
+const stretches_at_once = 128
+
+// The last batch's rows, and memory that the next one can use again.
+pub type Compressor {
+  turns: List<Turn> = [],
+  runs: List<Run> = [],
+  bounds: [Size; lane_count + 1] = [0; lane_count + 1],
+}
+
+pub fn Compressor.new() -> Compressor { Compressor {} }
+
+pub fn Compressor.row(self, lane: Size) -> [Run] { @runs[@bounds[lane]..@bounds[lane + 1]] }
+
+// Finds, for each of `size` lanes from `first_lane` on, the row with the fewest runs that gives
+// each destination one of its best moves.
+//
+// A run goes on for as long as some move is best for all of it. Ending it sooner couldn't help,
+// since that only leaves more for the other runs to cover. Nobody can guess where runs will end, so
+// these loops write down more than they keep, and don't branch.
+pub simd fn Compressor.run(
+  edit self,
+  best: Matrix<MoveSet>,
+  first_lane: Size,
+  size: Size,
+  stretches: [Stretch],
+) {
+  simd512.enable()
+  used = u64.max_value() >> (lane_count - size)
+  var common = [any_move; lane_count], turn_count: Size = 0
+  var endings = [Ending { common, lanes: 0, next_start: 0 }; stretches_at_once]
+  for chunk in stretches.chunks(stretches_at_once) {
+    var count: Size = 0
+    for stretch in chunk {
+      here = best.items[stretch.row * best.stride + first_lane..][..lane_count]
+      lanes = masks.bitmask_x64(k => common[k] & here[k] == 0) & used
+      endings[count] = Ending { common, lanes, next_start: stretch.start }
+      count += Int(lanes != 0)
+      for k in 0..lane_count {
+        common[k] = if common[k] & here[k] == 0 { here[k] } else { common[k] & here[k] }
+      }
+    }
+
+    @turns.grow_to(turn_count + (count + 1) * lane_count, Turn {
+      lane: 0,
+      common: 0,
+      next_start: 0,
+    })
+
+    for ending in endings[..count] {
+      var lanes = ending.lanes, at = turn_count
+      turn_count += lanes.count_ones()
+      while at < turn_count {
+        for edit turn in @turns[at..at + 8] {
+          lane = lanes.trailing_zeros() % lane_count
+          turn = Turn { lane: u8(lane), common: ending.common[lane], next_start: ending.next_start }
+          lanes = masks.clear_first_set_bit(lanes)
+        }
+
+        at += 8
+      }
+    }
+  }
+
+  // Each lane also has a last run, which no turn ends.
+  var sizes = [1; 256]
+  for turn in @turns[..turn_count] { sizes[turn.lane] += 1 }
+
+  var next = [0; 256], starts = [u32(0); 256], end: Size = 0
+  for lane in 0..size {
+    next[lane] = end
+    end += sizes[lane]
+    @bounds[lane + 1] = end
+  }
+
+  @runs.grow_to(end, 0)
+  edit all = @runs[..end]
+  for turn in @turns[..turn_count] {
+    all[next[turn.lane]] = starts[turn.lane] * 8 + u32(turn.common.trailing_zeros())
+    next[turn.lane] += 1
+    starts[turn.lane] = turn.next_start
+  }
+
+  for lane in 0..size {
+    all[next[lane]] = starts[lane] * 8 + u32(common[lane].trailing_zeros())
+  }
+}
