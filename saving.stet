@@ -75,32 +75,54 @@ pub fn Table.from_bytes(bytes: [u8]) -> Table fails BadBytes {
   if version != format_version { fail BadBytes.other_version(version) }
 
   (start, end) = (signature.size + 1, bytes.size - 4)
-  if end < start or bytes.le32(end) != crc.crc32(0, bytes[..end]) { fail BadBytes.damaged }
-  read_table(bytes[start..end]) catch _ { fail BadBytes.damaged }
+  if end < start { fail BadBytes.damaged }
+  read_table(bytes[..end], start, bytes.load_le32(end)) catch _ { fail BadBytes.damaged }
 }
 
-fn read_table(body: [u8]) -> Table {
-  var input = cursor.new(body)
+// The table begins at `start`, and `checksum` has to be that of all the bytes.
+fn read_table(bytes: [u8], start: Size, checksum: u32) -> Table {
+  var input = cursor.new(bytes[start..])
   grid = read_grid(edit input)
-  saved_rows = List.filled_by(grid.costs.size, _ => input.bytes(4 * Int(input.le32())))
-  if not input.is_at_end() { fail BadBytes.damaged }
+  rest = input.bytes(input.remaining())
+  (bounds, order) = parallel.both_complete(
+    () => row_bounds(rest, grid.costs.size),
+    () => {
+      if crc.crc32(0, bytes) != checksum { fail BadBytes.damaged }
+      Order.of(grid)
+    },
+  )
 
-  order = Order.of(grid)
-  for tile, saved in saved_rows {
-    if grid.costs[tile] == grids.wall and not saved.is_empty() { fail BadBytes.damaged }
+  for tile, cost in grid.costs {
+    if cost == grids.wall and bounds[tile + 1] != bounds[tile] + 4 { fail BadBytes.damaged }
   }
 
   Table.of(
     grid,
     order,
-    tile => saved_rows[tile].size / 4,
+    tile => (bounds[tile + 1] - bounds[tile]) / 4 - 1,
     (tile, edit row) => {
-      read_runs(saved_rows[tile], edit row)
+      read_runs(rest[bounds[tile] + 4..bounds[tile + 1]], edit row)
       if not is_usable(row, graph.allowed_moves(grid, tile), order.region_size(tile)) {
         fail BadBytes.damaged
       }
     },
   )
+}
+
+// Returns where each tile's row begins, and then where the last one ends, which has to be the end.
+fn row_bounds(saved: [u8], tile_count: Size) -> List<Size> fails BadBytes {
+  var bounds = List<Size>(), at: Size = 0
+  for _ in 0..tile_count {
+    bounds.push(at)
+    size = 4 + 4 * Int(saved.le32(at) else fail BadBytes.damaged)
+    if size > saved.size - at { fail BadBytes.damaged }
+
+    at += size
+  }
+
+  if at != saved.size { fail BadBytes.damaged }
+  bounds.push(at)
+  bounds
 }
 
 simd fn write_runs(row: [Run], edit saved: [u8]) {
