@@ -12,9 +12,27 @@ import ./runs { Rank, Run }
 const page_bits = 13
 pub const page_size = 1 << page_bits
 
-// Nearly every page has fewer runs than this.
-const window_bits = 6
-const window_size = 1 << window_bits
+// A search ends with this many halvings, which are enough for nearly every page.
+const last_halvings = 6
+const last_choices = 1 << last_halvings
+
+type Half = u8 where it <= last_choices / 2
+
+// For each number of runs beyond the first, how far ahead each of those halvings looks. Reading
+// these is faster than working them out.
+const halves: [[Half; last_halvings]; last_choices] = all_halves()
+
+fn all_halves() -> [[Half; last_halvings]; last_choices] {
+  var all: [[Half; last_halvings]; last_choices] = [[0; last_halvings]; last_choices]
+  for rest in 0..last_choices {
+    for level in 0..last_halvings { all[rest][level] = u8((rest + (1 << level)) >> (level + 1)) }
+  }
+
+  all
+}
+
+// By Half's range alone they stay within this many items, so one check of that covers them all.
+const window_size = last_halvings * last_choices / 2 + 1
 
 // Row i is runs[starts[i]..starts[i + 1]], and i is its handle.
 pub data Plain { starts: List<Size>, runs: List<Run> }
@@ -165,7 +183,7 @@ inline fn Paged.look_up(self, handle: Size, rank: Rank) -> Direction {
 
   // The answer is the run at `first`, or one of the `rest` after it.
   var first = handle + start - 1, rest: Size = end - start
-  while rest >= window_size {
+  while rest >= last_choices {
     half = (rest + 1) >> 1
     first = if @items[first + half] <= key { first + half } else { first }
     rest -= half
@@ -175,9 +193,8 @@ inline fn Paged.look_up(self, handle: Size, rank: Rank) -> Direction {
   // to guess wrong, the processor can start on the next character while this one waits for memory.
   window = @items[first..first + window_size]
   var at = 0
-  for level in 0..window_bits {
-    middle = at + ((rest + (1 << level)) >> (level + 1))
-    at = if window[middle] <= key { middle } else { at }
+  for half in halves[rest] {
+    at = if window[at + half] <= key { at + half } else { at }
   }
 
   Direction.all[window[at] & 7]
