@@ -13,7 +13,7 @@ import ./outlook { Outlook }
 import ./shelf { Shape, Shelf }
 
 // The most sources in a job and in a batch. Any limits give the same rows.
-pub data Limits { job: Size = 4096, batch: Size = 128 }
+pub data Limits { job: Size = 6000, batch: Size = 128 }
 
 // The rows of the nodes from `start` on. They wait on a small shelf of their own, to save memory.
 pub data Batch { start: Size, shelf: Shelf, shapes: List<Shape>, handles: List<u32> }
