@@ -3,10 +3,11 @@
 
 import masks
 import cpu/simd512
+import ./grid { Direction }
 import ./matrix { Matrix }
 import ./moves { lane_count }
 import ./outlook { Stretch }
-import ./runs { MoveSet, Run, any_move }
+import ./runs { MoveSet, Run, any_move, pack }
 
 // Where the runs of the lanes in `lanes` end. `common` has the moves that suit all of each.
 data Ending { common: [MoveSet; lane_count], lanes: u64, next_start: u32 }
@@ -92,12 +93,15 @@ pub simd fn Compressor.run(
   @runs.grow_to(end, 0)
   edit all = @runs[..end]
   for turn in @turns[..turn_count] {
-    all[next[turn.lane]] = starts[turn.lane] * 8 + u32(turn.common.trailing_zeros())
+    all[next[turn.lane]] = run_of(starts[turn.lane], turn.common)
     next[turn.lane] += 1
     starts[turn.lane] = turn.next_start
   }
 
-  for lane in 0..size {
-    all[next[lane]] = starts[lane] * 8 + u32(common[lane].trailing_zeros())
-  }
+  for lane in 0..size { all[next[lane]] = run_of(starts[lane], common[lane]) }
+}
+
+// Of the moves that suit a whole run, it gets the first.
+inline fn run_of(start: u32, common: MoveSet) -> Run {
+  pack(start, Direction.all[common.trailing_zeros()])
 }

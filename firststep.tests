@@ -1,5 +1,7 @@
 import crc
 import random
+import sim
+import tasks
 import ./model
 
 fn table_of(picture: Str, movement: Movement) -> Table {
@@ -94,6 +96,32 @@ test "random maps obey the rules" (width: Side, height: Side, movement: Movement
   expect_every_rule(model.random_grid(width, height, movement, edit rng))
 }
 
+// The plain version of `route`, which asks for one step at a time.
+fn plain_route(paths: Table, from: Cell, goal: Cell) -> Route? {
+  var route = Route { cells: [], cost: 0 }, cell = from
+  loop {
+    match paths.next_step(cell, goal) {
+      :unreachable => return none
+      :arrived => return route
+      :move(direction) => {
+        route.cost += paths.grid.step_cost(cell, direction) else panic("a forbidden move")
+        cell = cell.moved(direction)
+        route.cells.push(cell)
+      }
+    }
+  }
+}
+
+test "a route is the plain version's" (width: Side, height: Side, movement: Movement, seed: Int) {
+  var rng = random.new(seed)
+  paths = Table.build(model.random_grid(width, height, movement, edit rng))
+  for _ in 0..100 {
+    from = at(rng.between(-1, width), rng.between(-1, height))
+    goal = at(rng.between(-1, width), rng.between(-1, height))
+    expect paths.route(from, goal) == plain_route(paths, from, goal)
+  }
+}
+
 // The bytes of a table for the map below, with any rows and a correct checksum.
 const corner = "..\n#."
 
@@ -157,6 +185,16 @@ test "a correct checksum doesn't excuse rows that can't be used" {
   ]
 
   for rows in cases { expect Table.from_bytes(corner_bytes(rows)) fails :damaged }
+}
+
+test "a route that a forged table leads in circles panics, and doesn't run forever" {
+  // The middle tile always goes west, and the first always goes east.
+  paths = Table.from_bytes(corner_bytes([[0b001], [0b011], [], [0]]))
+  sim.allow_panics(1)
+  expect tasks.isolated(() => paths.route(at(0, 0), at(1, 1))) fails tasks.StopReport {
+    reason: :panic,
+    ..,
+  }
 }
 
 test "a forged table that loads never steps into a wall" (position: u8, value: u8) {
