@@ -4,7 +4,7 @@
 import firststep { Cell, Direction, Grid, Movement, Table }
 import parallel
 import random
-import ../bench/maps { Kind }
+import ./maps { Kind }
 
 const sources_per_map = 12
 const goals_per_source = 1000
@@ -42,17 +42,36 @@ fn check_routes(paths: Table, grid: Grid, seed: Int) -> Int {
   reached
 }
 
-fn check(kind: Kind, side: Size, movement: Movement) {
+// `checksum` ends the bytes that were saved for this map by the package's first version.
+fn check(kind: Kind, side: Size, movement: Movement, checksum: u32) {
   grid = maps.generate(kind, side, movement)
-  paths = Table.from_bytes(Table.build(grid).to_bytes())
+  bytes = Table.build(grid).to_bytes()
+  if bytes.le32(bytes.size - 4) != checksum { panic("the saved bytes have changed") }
+  paths = Table.from_bytes(bytes)
   reached = parallel.filled_by(sources_per_map, seed => check_routes(paths, grid, seed)).sum()
   if reached < goals_per_source { panic("too few routes were tried") }
   Console.print("{kind.name}, {side} by {side}, {movement.name}: {reached} routes are the cheapest")
 }
 
 fn main() {
-  check(:caves, 256, :eight_way)
+  check(:caves, 256, :eight_way, 0xd42b5a98)
+  check(:patches, 256, :four_way, 0x525c8034)
+  check(:caves, 512, :eight_way, 0x5ccd00eb)
   for kind in Kind.all {
-    for movement in Movement.all { check(kind, 100, movement) }
+    for movement in Movement.all {
+      check(kind, 100, movement, small_checksums(kind)[Int(movement)])
+    }
   }
+}
+
+// Four-way, and then eight-way.
+table small_checksums(kind: Kind) -> [u32; 2] {
+  :open    => [0x961fb8b0, 0x63ed3c28]
+  :forest  => [0x586c3156, 0x5f4ad738]
+  :rooms   => [0x0015451a, 0x8eb07129]
+  :caves   => [0x16fd841d, 0xfcdc670a]
+  :maze    => [0xd61b4e33, 0xc53f7039]
+  :swamp   => [0xf97f5e5a, 0x8104f7b7]
+  :patches => [0xdd3aca64, 0xdbca4156]
+  :noise   => [0x1c5d7e8b, 0x885faee0]
 }
