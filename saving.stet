@@ -9,7 +9,7 @@
 //   the rows  for each tile, the number of its runs and then the runs, in 4 bytes each
 //   4 bytes   the CRC-32 of all that comes before
 //
-// The order of destinations is worked out again from the map, so a change to order.stet or to the
+// The order of destinations is worked out again from the map, so a change to that order or to the
 // rules for a step needs a new version.
 
 part of firststep
