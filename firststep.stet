@@ -14,7 +14,7 @@ import ./graph
 import ./grid as grids
 import ./order { Order, no_region }
 import ./rows { Batch }
-import ./runs { MoveSet, Run }
+import ./runs { Run }
 import ./shelf { Shape, Shelf }
 
 pub type BadGrid = grids.BadGrid

@@ -174,17 +174,25 @@ test "bytes that are cut short, extended or changed anywhere are refused" {
 
 test "a correct checksum doesn't excuse rows that can't be used" {
   cases: List<List<List<Run>>> = [
-    [[0b010], [0b011, 0b10_010], [], [0]],      // A move leads into the wall.
-    [[0b001], [0b011, 0b10_010], [], []],       // An open tile has no runs.
-    [[0b001], [0b011, 0b10_010], [0], [0]],     // The wall has one.
-    [[0b001], [0b10_010], [], [0]],             // No run covers rank 0.
-    [[0b001], [0b011, 0b010], [], [0]],         // Two runs have the same start.
-    [[0b001], [0b011, 0b11_010], [], [0]],      // A run starts past the region's end.
-    [[0b001], [0b011, 0b10_010], []],           // A row is missing.
-    [[0b001], [0b011, 0b10_010], [], [0], []],  // There's a row too many.
+    [[0b010], [0b011, 0b10_010], [], [0]],           // A move leads into the wall.
+    [[0b001], [0b011, 0b10_010], [], []],            // An open tile has no runs.
+    [[0b001], [0b011, 0b10_010], [0], [0]],          // The wall has one.
+    [[0b001], [0b10_010], [], [0]],                  // No run covers rank 0.
+    [[0b001], [0b011, 0b010], [], [0]],              // Two runs have the same start.
+    [[0b001], [0b010, 0b011], [], [0]],              // The same, with their moves in order.
+    [[0b001], [0b011, 0b10_010, 0b1_011], [], [0]],  // The starts go back.
+    [[0b001], [0b011, 0b10_000], [], [0]],           // A later run's move leaves the map.
+    [[0b001], [0b011, 0b11_010], [], [0]],           // A run starts past the region's end.
+    [[0b001], [0b011, 0b10_010], []],                // A row is missing.
+    [[0b001], [0b011, 0b10_010], [], [0], []],       // There's a row too many.
   ]
 
   for rows in cases { expect Table.from_bytes(corner_bytes(rows)) fails :damaged }
+}
+
+test "a tile with no way out can't be given a move" {
+  bytes = concat(["1STP", [1, 4], [1, 0, 0, 0], [1, 0, 0, 0], [1], [1, 0, 0, 0], [0, 0, 0, 0]])
+  expect Table.from_bytes(with_checksum(bytes)) fails :damaged
 }
 
 test "a route that a forged table leads in circles panics, and doesn't run forever" {

@@ -42,6 +42,42 @@ pub fn look_up(row: [Run], rank: Rank) -> Direction {
   direction_of(row[row.partition_point(run => start_of(run) <= rank) - 1])
 }
 
+// Whether a row has exactly one move for each rank below `rank_count`, and all of them are allowed.
+pub simd fn is_usable(row: [Run], allowed: MoveSet, rank_count: Size) -> Bool {
+  claim result == (is_row(row, rank_count) and keeps_to(row, allowed))
+
+  first = row.first() else return false
+  var used = u32(1) << (first & 7), disorder = u32(0)
+  for i in 1..row.size {
+    invariant (disorder == 0) == is_ascending(row[..i])
+    invariant (used & ~u32(allowed) == 0) == keeps_to(row[..i], allowed)
+
+    used |= u32(1) << (row[i] & 7)
+    disorder |= if (row[i - 1] | 7) < row[i] { 0 } else { 1 }
+  }
+
+  start_of(first) == 0
+    and start_of(row[row.size - 1]) < rank_count
+    and disorder == 0
+    and used & ~u32(allowed) == 0
+}
+
+pub spec fn has_move(moves: MoveSet, direction: Direction) -> Bool {
+  (moves >> Int(direction)) & 1 == 1
+}
+
+// Each rank below `rank_count` is in exactly one run, and each run has one of those ranks.
+pub spec fn is_row(row: [Run], rank_count: Int) -> Bool {
+  row.size > 0
+    and start_of(row[0]) == 0
+    and start_of(row[row.size - 1]) < rank_count
+    and is_ascending(row)
+}
+
+pub spec fn keeps_to(row: [Run], allowed: MoveSet) -> Bool {
+  every run in row { has_move(allowed, direction_of(run)) }
+}
+
 spec fn is_ascending(row: [Run]) -> Bool {
   every i in 0..row.size {
     every j in 0..i { start_of(row[j]) < start_of(row[i]) }

@@ -102,9 +102,9 @@ fn read_table(bytes: [u8], start: Size, checksum: u32) -> Table {
     tile => (bounds[tile + 1] - bounds[tile]) / 4 - 1,
     (tile, edit row) => {
       read_runs(rest[bounds[tile] + 4..bounds[tile + 1]], edit row)
-      if not is_usable(row, graph.allowed_moves(grid, tile), order.region_size(tile)) {
-        fail BadBytes.damaged
-      }
+      (allowed, size) = (graph.allowed_moves(grid, tile), order.region_size(tile))
+      is_usable = if size == 1 { row.is_empty() } else { runs.is_usable(row, allowed, size) }
+      if not is_usable { fail BadBytes.damaged }
     },
   )
 }
@@ -145,20 +145,4 @@ fn read_grid(edit input: cursor.Cursor) -> Grid {
   height = Int(input.le32())
   tile_count = width.checked_mul(height) else fail BadBytes.damaged
   Grid.new(width, height, input.bytes(tile_count), movement)
-}
-
-// Whether a row has exactly one move for each tile of its region, and all of them are allowed.
-simd fn is_usable(row: [Run], allowed: MoveSet, region_size: Size) -> Bool {
-  if region_size == 1 { return row.is_empty() }
-  first = row.first() else return false
-  var used = u32(1) << (first & 7), disorder = u32(0)
-  for i in 1..row.size {
-    used |= u32(1) << (row[i] & 7)
-    disorder |= if (row[i - 1] | 7) < row[i] { 0 } else { 1 }
-  }
-
-  runs.start_of(first) == 0
-    and runs.start_of(row[row.size - 1]) < region_size
-    and disorder == 0
-    and used & ~u32(allowed) == 0
 }
