@@ -15,6 +15,7 @@ pub trait Cost: Plain + Ordered {
   plus(self, other: Self) -> Self
   minus(self, other: Self) -> Self
   low_bits(self) -> u16
+  widened(self) -> u64
 }
 
 u16 is Cost {
@@ -23,6 +24,7 @@ u16 is Cost {
   inline fn plus(self, other: u16) -> u16 { @saturating_add(other) }
   inline fn minus(self, other: u16) -> u16 { self -% other }
   inline fn low_bits(self) -> u16 { self }
+  inline fn widened(self) -> u64 { self }
 }
 
 u32 is Cost {
@@ -31,6 +33,7 @@ u32 is Cost {
   inline fn plus(self, other: u32) -> u32 { @saturating_add(other) }
   inline fn minus(self, other: u32) -> u32 { self -% other }
   inline fn low_bits(self) -> u16 { u16.wrap(self) }
+  inline fn widened(self) -> u64 { self }
 }
 
 u64 is Cost {
@@ -39,6 +42,7 @@ u64 is Cost {
   inline fn plus(self, other: u64) -> u64 { @saturating_add(other) }
   inline fn minus(self, other: u64) -> u64 { self -% other }
   inline fn low_bits(self) -> u16 { u16.wrap(self) }
+  inline fn widened(self) -> u64 { self }
 }
 
 // Each row has `stride` items, which are its lanes and then some padding.

@@ -52,6 +52,9 @@ fn longest_route_bound(nodes: [Node]) -> Int {
 }
 
 fn batches_of<T: Cost>(region: Region, limits: Limits) -> List<Batch> {
+  // Patterns compares differences of costs, which may be negative, so they take one more bit.
+  proved require 2 * longest_route_bound(region.nodes) < T.no_route().widened()
+
   whole = Atlas<T>.of(region.nodes, region.whole)
   var jobs = List<read Atlas<T>>(), waiting: List<read Atlas<T>> = [whole]
   while waiting.pop() is some(part) {

@@ -2,6 +2,7 @@ import random
 import ./grid { Direction, Grid, Movement }
 import ./model
 import ./order { Order }
+import ./parts { Part, max_leaf_size }
 import ./runs { MoveSet, Run, any_move, pack }
 
 // Returns all the first moves that begin a cheapest route to each tile, by Dijkstra's algorithm.
@@ -94,6 +95,57 @@ test "the rows are exact where routes cost about as much as narrow lanes can hol
 test "the rows are exact in a corridor whose far end costs more than 2^24" {
   grid = Grid.new(7000, 2, List.filled(14_000, u8(255)), :eight_way)
   expect_plain_rows(grid, 6999, region => rows_of(region))
+}
+
+fn halved(start: Size, end: Size) -> Part {
+  if end - start <= max_leaf_size { return Part { start, end, halves: [] } }
+  middle = (start + end) / 2
+  Part { start, end, halves: [halved(start, middle), halved(middle, end)] }
+}
+
+// A line of nodes from west to east. One part has all but the two at each end, and it takes `steps`
+// steps of `cost` each to cross that part. The two outermost steps cost 1.
+fn line_across(steps: Size, cost: u16) -> Region {
+  size = steps + 3
+  nodes = List.filled_by(size, at => {
+    var node = Node { neighbors: [u32(at); 8], costs: [u16(0); 8] }
+    for direction in [Direction.east, :west] {
+      next = at + direction.dx
+      if not (0 <= next < size) { continue }
+      node.neighbors[Int(direction)] = u32(next)
+      node.costs[Int(direction)] = if min(at, next) == 0 or max(at, next) == size - 1 {
+        1
+      } else {
+        cost
+      }
+    }
+
+    node
+  })
+
+  rest = Part { start: 2, end: size, halves: [halved(2, size - 2), halved(size - 2, size)] }
+  whole = Part { start: 0, end: size, halves: [halved(0, 2), rest] }
+  Region { nodes, ranks: List.filled_by(size, at => u32(at)), whole }
+}
+
+// The part costs 2^15 or 2^31 to cross. In lanes of 16 or 32 bits, every route's cost would fit,
+// but a goal that's so much nearer to the part's west end would look like one that's nearer to its
+// east.
+test "the width of costs leaves room for their differences" {
+  set_time_limit(120s)
+  (steps, cost) = each((4, u16(1 << 13)), (1 << 16, u16(1 << 15)))
+  last = steps + 2
+  var at = 0
+  for batch in rows_of(line_across(steps, cost), Limits { job: steps, batch: 32 }) {
+    for handle in batch.handles {
+      var row = List.filled(batch.shelf.size_of(handle), u32(0))
+      batch.shelf.read(handle, edit row)
+      if 0 < at < last { expect row == [pack(0, :west), pack(at + 1, :east)] }
+      at += 1
+    }
+  }
+
+  expect at == last + 1
 }
 
 test "no cheapest route costs more than the bound that picks the width" (
