@@ -4,7 +4,8 @@ import parallel
 import ./grid { Cell, Direction, Grid, wall }
 import ./order { Place }
 import ./parts { Part, Site }
-import ./runs { MoveSet }
+import ./runs { MoveSet, has_move }
+import ./walks
 
 // A node's steps, by direction. One that isn't allowed leads back to the node itself, at no cost.
 pub data Node { neighbors: [u32; 8], costs: [u16; 8] }
@@ -55,6 +56,11 @@ pub fn Region.of(grid: Grid, tiles: [u32], places: [Place]) -> Region {
 // Returns the steps that the map allows from a tile. It's `step_cost`'s rule, for all eight at
 // once.
 pub inline fn allowed_moves(grid: Grid, tile: Size) -> MoveSet {
+  require tile < grid.costs.size
+  claim every direction: Direction {
+    has_move(result, direction) == walks.is_allowed(grid, grid.cell_at(tile), direction)
+  }
+
   (costs, width) = (grid.costs, grid.width)
   if costs[tile] == wall { return 0 }
   x = tile % width

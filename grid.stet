@@ -1,5 +1,7 @@
 // A fixed tile map, and the rules for moving on it.
 
+import ./walks
+
 // A destination's number has to fit in the 29 bits that a packed run has for it.
 pub const max_tiles = 1 << 29
 
@@ -95,6 +97,7 @@ pub fn Grid.tile_at(self, cell: Cell) -> Size? {
 // Returns the cell whose index in `costs` is `tile`.
 pub fn Grid.cell_at(self, tile: Size) -> Cell {
   require tile < @costs.size
+  claim @tile_at(result) == tile
 
   Cell { x: tile % @width, y: tile / @width }
 }
@@ -106,6 +109,11 @@ pub fn Grid.is_open(self, cell: Cell) -> Bool {
 
 // Returns the cost of one step, or none if the step isn't allowed.
 pub fn Grid.step_cost(self, from: Cell, direction: Direction) -> Int? {
+  claim (result is not none) == walks.is_allowed(self, from, direction)
+  claim if result is some(cost) {
+    cost == walks.cost_of_step(self, from, from.moved(direction))
+  }
+
   // No allowed step touches a wall or leaves the map, even at a corner.
   claim if result is not none {
     every x in [from.x, from.x + direction.dx] {
