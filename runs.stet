@@ -34,6 +34,8 @@ pub fn look_up(row: [Run], rank: Rank) -> Direction {
     }
   }
 
+  claim if is_ascending(row) { gives(row, rank, result) }
+
   // A long row is seldom in the cache, and the search would otherwise wait for one miss at a time.
   if row.size > 32 {
     for eighth in 0..8 { row.prefetch(row.size * (2 * eighth + 1) / 16) }
@@ -78,13 +80,18 @@ pub spec fn keeps_to(row: [Run], allowed: MoveSet) -> Bool {
   every run in row { has_move(allowed, direction_of(run)) }
 }
 
-spec fn is_ascending(row: [Run]) -> Bool {
+// Whether this is the move of the run that covers the rank.
+pub spec fn gives(row: [Run], rank: Int, direction: Direction) -> Bool {
+  any i in 0..row.size { covers(row, i, rank) and direction_of(row[i]) == direction }
+}
+
+pub spec fn is_ascending(row: [Run]) -> Bool {
   every i in 0..row.size {
     every j in 0..i { start_of(row[j]) < start_of(row[i]) }
   }
 }
 
-spec fn covers(row: [Run], i: Int, rank: Int) -> Bool {
+pub spec fn covers(row: [Run], i: Int, rank: Int) -> Bool {
   0 <= i < row.size
     and start_of(row[i]) <= rank
     and (i == row.size - 1 or rank < start_of(row[i + 1]))

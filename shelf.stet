@@ -5,8 +5,8 @@
 // into pages by the rest. A search then starts from the page that has its destination.
 
 import parallel
-import ./grid { Direction }
-import ./runs { Rank, Run }
+import ./grid { Direction, max_tiles }
+import ./runs { Rank, Run, gives, is_ascending, is_row }
 
 // A page has the runs that start within this many ranks, which is what 16 bits leave room for.
 const page_bits = 13
@@ -42,6 +42,67 @@ pub data Plain { starts: List<Size>, runs: List<Run> }
 pub data Paged { items: List<u16>, run_count: Size }
 
 pub type Shelf = plain(Plain) | paged(Paged)
+
+// Whether `paged` is a header, and then the low half of each of the row's runs. The header's last
+// entry is for a page that no run reaches.
+spec fn is_paging(paged: [u16], row: [Run]) -> Bool {
+  header_size = paged.size - row.size
+  header_size >= 1
+    and paged[0] == header_size
+    and paged[header_size - 1] == paged.size
+    and (every i in 0..row.size { paged[header_size + i] == row[i] % 0x1_0000 })
+    and every page in 0..header_size { is_page_start(row, page, paged[page] - header_size) }
+}
+
+// Whether exactly `count` runs come before this page.
+spec fn is_page_start(row: [Run], page: Int, count: Int) -> Bool {
+  0 <= count <= row.size and every i in 0..row.size { (i < count) == (row[i] / 0x1_0000 < page) }
+}
+
+// The row that a header and its low halves stand for.
+spec fn unpaged(paged: [u16]) -> [Run] {
+  header_size = Int(paged.first() else 0)
+  if header_size > paged.size { return [] }
+  range_list(header_size, paged.size).map(at => {
+    page = (paged[..header_size].find_where(start => start > at) else 0) - 1
+    u32.wrap(page * 0x1_0000 + paged[at])
+  })
+}
+
+// A row's header and low halves.
+spec fn Paged.items_of(self, handle: Int) -> [u16] {
+  header_size = @items.get(handle) else return []
+  size = @items.get(handle + header_size - 1) else return []
+  if handle + size <= @items.size { @items[handle..handle + size] } else { [] }
+}
+
+// Whether a row is laid out at this handle.
+pub spec fn Shelf.has_row(self, handle: Int) -> Bool {
+  match self {
+    :plain(plain) => 0 <= handle < plain.starts.size - 1
+      and plain.starts[handle] <= plain.starts[handle + 1] <= plain.runs.size
+    :paged(paged) => {
+      items = paged.items_of(handle)
+      is_paging(items, unpaged(items)) and handle + items.size + window_size <= paged.items.size
+    }
+  }
+}
+
+// The runs of the row that has this handle.
+pub spec fn Shelf.row(self, handle: Int) -> [Run] {
+  if not @has_row(handle) { return [] }
+  match self {
+    :plain(plain) => plain.runs[plain.starts[handle]..plain.starts[handle + 1]]
+    :paged(paged) => unpaged(paged.items_of(handle))
+  }
+}
+
+// Whether a row ascends from rank 0, and has a page for this rank if it's paged.
+pub spec fn Shelf.can_look_up(self, handle: Int, rank: Int) -> Bool {
+  @has_row(handle)
+    and is_row(@row(handle), max_tiles)
+    and if self is :paged(paged) { rank / page_size + 1 < paged.items[handle] }
+}
 
 // The number of runs in a row, and of the destinations that it covers.
 pub data Shape { run_count: u32, rank_count: u32 }
@@ -110,14 +171,35 @@ fn job_bounds(starts: [Size]) -> List<Int> {
 
 // Writes a row's header, and then the low half of each of its runs.
 simd fn divide(row: [Run], edit paged: [u16]) {
+  proved require paged.size > row.size and is_ascending(row)
+  proved require every run in row { run / 0x1_0000 < paged.size - row.size - 1 }
+  claim is_paging(paged, row)
+
   (size, header_size) = (u16(paged.size), paged.size - row.size)
   paged.edit_split(header_size, (edit header, edit lows) => {
     for i, edit low in lows[..row.size] { low = u16.wrap(row[i]) }
     header.fill(size)
-    for i, run in reverse row { header[run >> 16] = u16(header_size + i) }
+    for i, run in reverse row {
+      invariant every page in 0..header_size {
+        first = header[page] - header_size
+        i <= first <= row.size
+          and (first == row.size or row[first] / 0x1_0000 == page)
+          and every j in i..first { row[j] / 0x1_0000 != page }
+      }
+
+      header[run >> 16] = u16(header_size + i)
+    }
 
     // A page with no runs begins where the next one does.
-    for page in reverse 1..header.size { header[page - 1] = min(header[page - 1], header[page]) }
+    spec firsts = header
+    for page in reverse 1..header.size {
+      invariant every earlier in 0..page - 1 { header[earlier] == firsts[earlier] }
+      invariant every later in page - 1..header_size {
+        is_page_start(row, later, header[later] - header_size)
+      }
+
+      header[page - 1] = min(header[page - 1], header[page])
+    }
   })
 }
 
@@ -130,6 +212,8 @@ pub fn Shelf.run_count(self) -> Size {
 
 // Returns the number of runs in a row.
 pub inline fn Shelf.size_of(self, handle: Size) -> Size {
+  claim if @has_row(handle) { result == @row(handle).size }
+
   match self {
     :plain(plain) => plain.starts[handle + 1] - plain.starts[handle]
     :paged(paged) => {
@@ -165,6 +249,10 @@ pub simd fn Shelf.read(self, handle: Size, edit out: [Run]) {
 
 // Returns the move that a row has for the destination with this rank.
 pub inline fn Shelf.look_up(self, handle: Size, rank: Rank) -> Direction {
+  proved require @can_look_up(handle, rank)
+  claim gives(@row(handle), rank, result)
+  claim never panics
+
   match self {
     :paged(paged) => paged.look_up(handle, rank)
     :plain(plain) => runs.look_up(plain.runs[plain.starts[handle]..plain.starts[handle + 1]], rank)
@@ -174,28 +262,78 @@ pub inline fn Shelf.look_up(self, handle: Size, rank: Rank) -> Direction {
 // A binary search that begins at the run just before the destination's page, since that one covers
 // the destination if no run of the page starts in time.
 inline fn Paged.look_up(self, handle: Size, rank: Rank) -> Direction {
+  spec items = @items_of(handle)
+  spec row = unpaged(items)
+
+  proved require is_paging(items, row) and is_row(row, max_tiles)
+  proved require handle + items.size + window_size <= @items.size
+  proved require rank / page_size + 1 < items[0]
+  claim gives(row, rank, result)
+
   // A row is seldom in the cache. This fetches all of a usual one, while the header is on its way.
   for line in 1..=6 { @items.prefetch(handle + 32 * line) }
 
   page = handle + (rank >> page_bits)
   (start, end) = (Int(@items[page]), Int(@items[page + 1]))
   key = u16((rank & (page_size - 1)) * 8 + 7)
+  spec first_run = handle + items[0]
+  prove is_page_start(row, rank / page_size, start - items[0])
+  prove is_page_start(row, rank / page_size + 1, end - items[0])
+  prove every at in handle + start..handle + end {
+    row[at - first_run] == rank / page_size * 0x1_0000 + @items[at]
+  }
 
-  // The answer is the run at `first`, or one of the `rest` after it.
-  var first = handle + start - 1, rest: Size = end - start
+  found = last_at_most(@items, handle + start - 1, end - start, key)
+  prove runs.covers(row, found - first_run, rank)
+  prove @items[found] == row[found - first_run] % 0x1_0000
+  Direction.all[@items[found] & 7]
+}
+
+// Searches the `count` items after the one at `before`, which ascend. Returns the position of the
+// last that's at most `key`, or else `before`.
+inline fn last_at_most(items: [u16], before: Size, count: Size, key: u16) -> Size {
+  spec end = before + count + 1
+
+  proved require before + count + window_size <= items.size
+  proved require every j in before + 1..end {
+    every i in before + 1..j { items[i] <= items[j] }
+  }
+
+  claim before <= result < end
+  claim result == before or items[result] <= key
+  claim every i in result + 1..end { items[i] > key }
+
+  // The answer is the item at `first`, or one of the `rest` after it.
+  var first = before, rest = count
   while rest >= last_choices {
+    invariant before <= first and first + rest < end
+    invariant first == before or items[first] <= key
+    invariant every i in first + rest + 1..end { items[i] > key }
+
     half = (rest + 1) >> 1
-    first = if @items[first + half] <= key { first + half } else { first }
+    first = if items[first + half] <= key { first + half } else { first }
     rest -= half
   }
 
   // The last halvings are always all done, even if they have nothing left to halve. With no branch
   // to guess wrong, the processor can start on the next character while this one waits for memory.
-  window = @items[first..first + window_size]
+  window = items[first..first + window_size]
   var at = 0
-  for half in halves[rest] {
+  spec var left = rest
+  for level, half in halves[rest] {
+    invariant left == rest >> level and 0 <= at and at + left <= rest
+    invariant first + at == before or window[at] <= key
+    invariant every i in first + at + left + 1..end { items[i] > key }
+
+    prove half == (left + 1) / 2 by { cases level }
     at = if window[at + half] <= key { at + half } else { at }
+    spec left -= half
   }
 
-  Direction.all[window[at] & 7]
+  first + at
+}
+
+proof fn unpaging_undoes_paging(paged: [u16], row: [Run]) {
+  require is_paging(paged, row)
+  claim unpaged(paged) == row
 }
