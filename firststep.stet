@@ -36,21 +36,23 @@ pub type Table { pub readonly grid: Grid, seats: List<Seat>, shelf: Shelf }
   where seats.size == grid.costs.size
 
 // Makes a table whose rows have the sizes that `run_count` gives, and the runs that `read` copies
-// out. Both take a tile.
-fn Table.of<E>(
+// out. Both take a tile. Returns none unless each row has an allowed move for each destination.
+fn Table.of(
   grid: Grid,
   order: Order,
   run_count: fn(Size) -> Size,
-  read: pure fn(Size, edit [Run]) fails E,
-) -> Table fails E {
+  read: pure fn(Size, edit [Run]),
+) -> Table? {
   // Rows are shelved in the order of their tiles, so that a character's next one is near its last.
   tiles = order.regions.flatten()
   shapes = tiles.map(tile => Shape {
     run_count: u32(run_count(tile)),
     rank_count: u32(order.region_size(tile)),
+    allowed: graph.allowed_moves(grid, tile),
   })
 
-  (shelf, handles) = Shelf.of(shapes, (row, edit out) => read(tiles[row], edit out))
+  if shapes.any(shape => (shape.run_count == 0) != (shape.rank_count == 1)) { return none }
+  (shelf, handles) = try Shelf.of(shapes, (row, edit out) => read(tiles[row], edit out))
   var seats = order.places.map(place => Seat { region: place.region, rank: place.rank, row: 0 })
   for row, tile in tiles { seats[tile].row = handles[row] }
   Table { grid, seats, shelf }
@@ -90,7 +92,7 @@ pub fn Table.build(take grid: Grid) -> Table {
         batches[found[tile].batch].shelf.read(found[tile].handle, edit out)
       }
     },
-  )
+  ) else panic("a build gives each destination an allowed move")
 }
 
 // Where a build has put a tile's row, if it has any runs.

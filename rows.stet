@@ -104,6 +104,7 @@ fn Job.add_part<T: Cost>(
     })
 
     (shelf, handles) = Shelf.of(shapes, (lane, edit out) => out.copy_from(@compressor.row(lane)))
+      else panic("a compressed row ascends from rank 0")
     @batches.push(Batch { start, shelf, shapes, handles })
   }
 }

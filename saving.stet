@@ -100,13 +100,8 @@ fn read_table(bytes: [u8], start: Size, checksum: u32) -> Table {
     grid,
     order,
     tile => (bounds[tile + 1] - bounds[tile]) / 4 - 1,
-    (tile, edit row) => {
-      read_runs(rest[bounds[tile] + 4..bounds[tile + 1]], edit row)
-      (allowed, size) = (graph.allowed_moves(grid, tile), order.region_size(tile))
-      is_usable = if size == 1 { row.is_empty() } else { runs.is_usable(row, allowed, size) }
-      if not is_usable { fail BadBytes.damaged }
-    },
-  )
+    (tile, edit row) => read_runs(rest[bounds[tile] + 4..bounds[tile + 1]], edit row),
+  ) else fail BadBytes.damaged
 }
 
 // Returns where each tile's row begins, and then where the last one ends, which has to be the end.

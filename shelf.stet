@@ -4,9 +4,11 @@
 // The plain layout has each run in 32 bits. The paged one has only its low 16, and divides each row
 // into pages by the rest. A search then starts from the page that has its destination.
 
+part proofs/shelf
+
 import parallel
 import ./grid { Direction, max_tiles }
-import ./runs { Rank, Run, gives, is_ascending, is_row }
+import ./runs { MoveSet, Rank, Run, any_move, gives, is_ascending, is_row, keeps_to }
 
 // A page has the runs that start within this many ranks, which is what 16 bits leave room for.
 const page_bits = 13
@@ -104,8 +106,27 @@ pub spec fn Shelf.can_look_up(self, handle: Int, rank: Int) -> Bool {
     and if self is :paged(paged) { rank / page_size + 1 < paged.items[handle] }
 }
 
-// The number of runs in a row, and of the destinations that it covers.
-pub data Shape { run_count: u32, rank_count: u32 }
+// The number of runs in a row and of the destinations that it covers, and the moves that it may
+// have.
+pub data Shape { run_count: u32, rank_count: u32, allowed: MoveSet = any_move }
+
+pub spec fn Shape.suits(self, row: [Run]) -> Bool {
+  opaque
+  row.size == @run_count and (row.size == 0 or is_row(row, @rank_count) and keeps_to(row, @allowed))
+}
+
+inline fn Shape.accepts(self, row: [Run]) -> Bool {
+  claim if row.size == @run_count { result == @suits(row) }
+
+  row.is_empty() or runs.is_usable(row, @allowed, @rank_count)
+}
+
+// Whether the row at this handle has this shape, and can be searched for each of its destinations.
+pub spec fn Shelf.holds(self, handle: Int, shape: Shape) -> Bool {
+  @has_row(handle)
+    and shape.suits(@row(handle))
+    and if self is :paged(paged) { paged.items[handle] == shape.header_size() }
+}
 
 fn Shape.header_size(self) -> Size { Int(@rank_count).ceil_div(page_size) + 1 }
 
@@ -114,10 +135,13 @@ fn Shape.paged_size(self) -> Size { @header_size() + @run_count }
 // Cores take this many rows at a time.
 const rows_per_job = 1024
 
-// Returns a shelf, and each row's handle on it. `read` copies out the row whose number it's given.
-// Its runs have to ascend from rank 0, and to fit its shape.
-pub fn Shelf.of<E>(shapes: [Shape], read: pure fn(Size, edit [Run]) fails E) -> (Shelf, List<u32>)
-    fails E {
+// Returns a shelf, and each row's handle on it, or none if some row doesn't suit its shape. `read`
+// copies out the row whose number it's given.
+pub fn Shelf.of(shapes: [Shape], read: pure fn(Size, edit [Run])) -> (Shelf, List<u32>)? {
+  claim if result is some((shelf, handles)) {
+    handles.size == shapes.size and every i, shape in shapes { shelf.holds(handles[i], shape) }
+  }
+
   var run_count: Size = 0, paged_size: Size = 0, longest: Size = 0
   for shape in shapes {
     run_count += shape.run_count
@@ -128,40 +152,161 @@ pub fn Shelf.of<E>(shapes: [Shape], read: pure fn(Size, edit [Run]) fails E) -> 
   can_page = paged_size <= u32.max_value() and longest <= u16.max_value()
   if can_page and 2 * paged_size <= 8 * shapes.size + 4 * run_count {
     starts = running_totals(shapes, shape => shape.paged_size())
-    var items = List.filled(paged_size + window_size, u16(0))
-    parallel.parts(edit items, job_bounds(starts), (job, edit part) => {
-      first = job * rows_per_job
-      var buffer = List.filled(longest, u32(0))
-      for row in first..min(first + rows_per_job, shapes.size) {
-        edit whole = buffer[..shapes[row].run_count]
-        read(row, edit whole)
-        divide(whole, edit part[starts[row] - starts[first]..starts[row + 1] - starts[first]])
-      }
-    })
+    bounds = job_bounds(starts)
+    paged = Paged { items: try page_all(shapes, starts, bounds, longest, read), run_count }
+    prove every i, shape in shapes { Shelf.paged(paged).holds(starts[i], shape) } by {
+      job = i / rows_per_job
+      job_has_row(paged.items, starts, bounds, i)
+      unfold is_paged_job(paged.items[bounds[job]..bounds[job + 1]], shapes, starts, job)
+      prove is_paged_row(piece(paged.items[bounds[job]..bounds[job + 1]], starts, job, i), shape)
+      prove starts[i] <= starts[i + 1] <= starts[shapes.size]
+      paged_row_is_held(paged, starts[i], starts[i + 1], shape)
+    }
 
-    return (:paged(Paged { items, run_count }), starts[..shapes.size].map(start => u32(start)))
+    return (:paged(paged), starts[..shapes.size].map(start => u32(start)))
   }
 
   starts = running_totals(shapes, shape => shape.run_count)
-  var all = List.filled(run_count, u32(0))
-  parallel.parts(edit all, job_bounds(starts), (job, edit part) => {
-    first = job * rows_per_job
-    for row in first..min(first + rows_per_job, shapes.size) {
-      read(row, edit part[starts[row] - starts[first]..starts[row + 1] - starts[first]])
-    }
-  })
+  bounds = job_bounds(starts)
+  all = try copy_all(shapes, starts, bounds, read)
+  prove every i, shape in shapes { shape.suits(all[starts[i]..starts[i + 1]]) } by {
+    job_has_row(all, starts, bounds, i)
+  }
 
   (:plain(Plain { starts, runs: all }), List.filled_by(shapes.size, row => u32(row)))
 }
 
+fn page_all(
+  shapes: [Shape],
+  starts: [Size],
+  bounds: [Int],
+  longest: Size,
+  read: pure fn(Size, edit [Run]),
+) -> List<u16>? {
+  proved require starts.size == shapes.size + 1 and starts.is_sorted()
+  proved require every i, shape in shapes { starts[i + 1] == starts[i] + shape.paged_size() }
+  claim if result is some(items) {
+    items.size == starts[shapes.size] + window_size and every job in 0..bounds.size - 1 {
+      is_paged_job(items[bounds[job]..bounds[job + 1]], shapes, starts, job)
+    }
+  }
+
+  var items = List.filled(starts[shapes.size] + window_size, u16(0))
+  passed = parallel.map_parts(edit items, bounds, (job, edit part) => {
+    page_rows(edit part, shapes, starts, job, longest, read)
+  })
+
+  if not passed.all(it => it) { return none }
+  items
+}
+
+spec fn is_paged_row(paged: [u16], shape: Shape) -> Bool {
+  opaque
+  paged.size == shape.paged_size()
+    and is_paging(paged, unpaged(paged))
+    and shape.suits(unpaged(paged))
+}
+
+// Fills in one job's rows, and returns whether they all suit their shapes.
+fn page_rows(
+  edit part: [u16],
+  shapes: [Shape],
+  starts: [Size],
+  job: Size,
+  longest: Size,
+  read: pure fn(Size, edit [Run]),
+) -> Bool {
+  proved require starts.size == shapes.size + 1 and starts.is_sorted()
+  proved require every i, shape in shapes { starts[i + 1] == starts[i] + shape.paged_size() }
+  claim if result { is_paged_job(part, shapes, starts, job) }
+
+  first = job * rows_per_job
+  var buffer = List.filled(longest, u32(0))
+  for row in first..min(first + rows_per_job, shapes.size) {
+    invariant every i in first..row { is_paged_row(piece(part, starts, job, i), shapes[i]) }
+
+    edit whole = buffer[..shapes[row].run_count]
+    read(row, edit whole)
+    if not shapes[row].accepts(whole) { return false }
+    spec before = part
+    edit paged = part[starts[row] - starts[first]..starts[row + 1] - starts[first]]
+    divide(whole, edit paged)
+    proof unpaging_undoes_paging(paged, whole)
+    prove is_paged_row(paged, shapes[row])
+    proof earlier_pieces_stay(before, part, starts, job, row)
+  }
+
+  true
+}
+
+fn copy_all(
+  shapes: [Shape],
+  starts: [Size],
+  bounds: [Int],
+  read: pure fn(Size, edit [Run]),
+) -> List<Run>? {
+  proved require starts.size == shapes.size + 1 and starts.is_sorted()
+  proved require every i, shape in shapes { starts[i + 1] == starts[i] + shape.run_count }
+  claim if result is some(all) {
+    all.size == starts[shapes.size] and every job in 0..bounds.size - 1 {
+      is_plain_job(all[bounds[job]..bounds[job + 1]], shapes, starts, job)
+    }
+  }
+
+  var all = List.filled(starts[shapes.size], u32(0))
+  passed = parallel.map_parts(edit all, bounds, (job, edit part) => {
+    copy_rows(edit part, shapes, starts, job, read)
+  })
+
+  if not passed.all(it => it) { return none }
+  all
+}
+
+// The same as `page_rows`, for the plain layout.
+fn copy_rows(
+  edit part: [Run],
+  shapes: [Shape],
+  starts: [Size],
+  job: Size,
+  read: pure fn(Size, edit [Run]),
+) -> Bool {
+  proved require starts.size == shapes.size + 1 and starts.is_sorted()
+  proved require every i, shape in shapes { starts[i + 1] == starts[i] + shape.run_count }
+  claim if result { is_plain_job(part, shapes, starts, job) }
+
+  first = job * rows_per_job
+  for row in first..min(first + rows_per_job, shapes.size) {
+    invariant every i in first..row { shapes[i].suits(piece(part, starts, job, i)) }
+
+    spec before = part
+    edit whole = part[starts[row] - starts[first]..starts[row + 1] - starts[first]]
+    read(row, edit whole)
+    if not shapes[row].accepts(whole) { return false }
+    proof earlier_pieces_stay(before, part, starts, job, row)
+  }
+
+  true
+}
+
 // Returns where each row starts, and then where the last one ends.
-fn running_totals(shapes: [Shape], size_of: fn(Shape) -> Int) -> List<Size> {
+fn running_totals(shapes: [Shape], size_of: pure fn(Shape) -> Size) -> List<Size> {
+  claim result.size == shapes.size + 1 and result.is_sorted()
+  claim every i, shape in shapes { result[i + 1] == result[i] + size_of(shape) }
+
   var starts = List<Size>.filled(shapes.size + 1, 0)
-  for i, shape in shapes { starts[i + 1] = starts[i] + size_of(shape) }
+  for i, shape in shapes {
+    invariant starts[..i + 1].is_sorted()
+
+    starts[i + 1] = starts[i] + size_of(shape)
+  }
+
   starts
 }
 
 fn job_bounds(starts: [Size]) -> List<Int> {
+  require starts.size > 0
+  claim are_job_bounds(result, starts)
+
   row_count = starts.size - 1
   List.filled_by(
     row_count.ceil_div(rows_per_job) + 1,
@@ -331,9 +476,4 @@ inline fn last_at_most(items: [u16], before: Size, count: Size, key: u16) -> Siz
   }
 
   first + at
-}
-
-proof fn unpaging_undoes_paging(paged: [u16], row: [Run]) {
-  require is_paging(paged, row)
-  claim unpaged(paged) == row
 }

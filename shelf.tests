@@ -21,6 +21,7 @@ fn random_rows(rank_count: Size, most_runs: Size, edit rng: random.Rng) -> List<
 fn shelf_of(rows: [List<Run>], rank_count: Size) -> (Shelf, List<u32>) {
   shapes = rows.map(row => Shape { run_count: u32(row.size), rank_count: u32(rank_count) })
   Shelf.of(shapes, (row, edit out) => out.copy_from(rows[row]))
+    else panic("these rows suit their shapes")
 }
 
 test "a shelf gives back its rows, and the move that a plain scan finds" (seed: Int) {
@@ -55,4 +56,21 @@ test "a row may have a run for every rank" {
   for rank in 0..row.size {
     expect shelf.look_up(handles[1], rank) == Direction.all[rank % 7]
   }
+}
+
+test "a row that doesn't suit its shape is refused, in any job and in either layout" {
+  (rank_count, odd_one) = (each(page_size, 100 * page_size), each(0, 1023, 1024, 2499))
+  good = [pack(0, :east), pack(5, :south)]
+  bad = each(
+    [pack(1, :east), pack(5, :south)],
+    [pack(0, :east), pack(0, :south)],
+    [pack(0, :east), pack(rank_count, :south)],
+    [pack(0, :east), pack(5, :west)],
+  )
+
+  shapes = List.filled(2500, Shape { run_count: 2, rank_count: u32(rank_count), allowed: 0b110 })
+  (shelf, _) = Shelf.of(shapes, (_, edit out) => out.copy_from(good)) else panic("they're all good")
+  expect (shelf is :paged(_)) == (rank_count == page_size)
+  expect Shelf.of(shapes, (row, edit out) => out.copy_from(if row == odd_one { bad } else { good }))
+    is none
 }
