@@ -370,6 +370,11 @@ pub inline fn Shelf.size_of(self, handle: Size) -> Size {
 
 // Copies out a row's runs.
 pub simd fn Shelf.read(self, handle: Size, edit out: [Run]) {
+  spec wanted = @row(handle)
+  spec is_asked_well = @has_row(handle) and (old out).size == wanted.size
+
+  claim if is_asked_well { out == wanted }
+
   match self {
     :plain(plain) => out.copy_from(plain.runs[plain.starts[handle]..plain.starts[handle + 1]])
     :paged(paged) => {
@@ -377,15 +382,51 @@ pub simd fn Shelf.read(self, handle: Size, edit out: [Run]) {
       header = row[..row[0]]
       lows = row[header.size..header[header.size - 1]]
 
+      prove if is_asked_well {
+        header.size + lows.size == paged.items_of(handle).size
+          and is_paging(row[..header.size + lows.size], wanted)
+      }
+
+      prove if is_asked_well {
+        (every i in 0..wanted.size {
+          lows[i] == wanted[i] % 0x1_0000 and wanted[i] / 0x1_0000 < header.size - 1
+        })
+          and every page in 0..header.size {
+            is_page_start(wanted, page, header[page] - header.size)
+          }
+      }
+
       // Each page's number is noted where it begins, and carried on from there.
       out.fill(0)
       for page in 1..header.size - 1 {
+        invariant if is_asked_well {
+          every i, run in wanted {
+            own = run / 0x1_0000
+            out[i] % 0x1_0000 == 0
+              and out[i] <= run
+              and if own < page and header[own] - header.size == i { out[i] == own * 0x1_0000 }
+          }
+        }
+
         if edit out.get(header[page] - header.size) is some(run) { run = u32(page) << 16 }
       }
 
       var high = u32(0)
+      spec marks = out
       for i, low in lows {
+        invariant if is_asked_well {
+          out[..i] == wanted[..i]
+            and (every j in i..out.size { out[j] == marks[j] })
+            and high == if i == 0 { 0 } else { wanted[i - 1] / 0x1_0000 * 0x1_0000 }
+        }
+
         high = max(high, out[i])
+        prove if is_asked_well { high == wanted[i] / 0x1_0000 * 0x1_0000 } by {
+          own = wanted[i] / 0x1_0000
+          prove is_page_start(wanted, own, header[own] - header.size)
+          prove is_page_start(wanted, own + 1, header[own + 1] - header.size)
+        }
+
         out[i] = high | low
       }
     }
