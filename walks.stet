@@ -29,3 +29,59 @@ pub spec fn cost_of_step(grid: Grid, from: Cell, to: Cell) -> Int {
 pub spec fn is_allowed(grid: Grid, from: Cell, direction: Direction) -> Bool {
   cost_at(grid, from.x, from.y) > 0 and is_step(grid, from, from.moved(direction))
 }
+
+// The cells that a character stands on in turn, from its start to its goal. It may be of any
+// length.
+pub spec data Walk { cells: List<Cell> }
+
+pub spec fn leads(grid: Grid, cells: [Cell], from: Cell, goal: Cell) -> Bool {
+  cells.size > 0
+    and cells[0] == from
+    and cells[cells.size - 1] == goal
+    and cost_at(grid, from.x, from.y) > 0
+    and every i in 1..cells.size { is_step(grid, cells[i - 1], cells[i]) }
+}
+
+pub spec fn is_reachable(grid: Grid, from: Cell, goal: Cell) -> Bool {
+  opaque
+  any walk: Walk { leads(grid, walk.cells, from, goal) }
+}
+
+pub proof fn reached_by(grid: Grid, walk: Walk, from: Cell, goal: Cell) {
+  require leads(grid, walk.cells, from, goal)
+  claim is_reachable(grid, from, goal)
+}
+
+pub proof fn reaches_itself(grid: Grid, cell: Cell) {
+  require cost_at(grid, cell.x, cell.y) > 0
+  claim is_reachable(grid, cell, cell)
+
+  reached_by(grid, Walk { cells: [cell] }, cell, cell)
+}
+
+pub proof fn reaches_further(grid: Grid, from: Cell, via: Cell, goal: Cell) {
+  require is_reachable(grid, from, via) and is_step(grid, via, goal)
+  claim is_reachable(grid, from, goal)
+
+  prove every walk: Walk {
+    if leads(grid, walk.cells, from, via) { is_reachable(grid, from, goal) }
+  } by {
+    reached_by(grid, Walk { cells: walk.cells + [goal] }, from, goal)
+  }
+}
+
+// Two cells that can be reached from a third can reach each other, by going back to it first.
+pub proof fn reaches_by_way_of(grid: Grid, hub: Cell, from: Cell, goal: Cell) {
+  require is_reachable(grid, hub, from) and is_reachable(grid, hub, goal)
+  claim is_reachable(grid, from, goal)
+
+  prove every back: Walk {
+    every on: Walk {
+      if leads(grid, back.cells, hub, from) and leads(grid, on.cells, hub, goal) {
+        is_reachable(grid, from, goal)
+      }
+    }
+  } by {
+    reached_by(grid, Walk { cells: back.cells.reversed() + on.cells[1..] }, from, goal)
+  }
+}
