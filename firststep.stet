@@ -5,17 +5,18 @@
 
 pub module
 
-part saving
+part saving, proofs/firststep
 
 import crc
 import cursor
 import parallel
 import ./graph
 import ./grid as grids
-import ./order { Order, no_region }
+import ./order as orders { Order, no_region }
 import ./rows { Batch }
 import ./runs { Run }
 import ./shelf { Shape, Shelf }
+import ./walks { is_allowed, is_reachable }
 
 pub type BadGrid = grids.BadGrid
 pub type Cell = grids.Cell
@@ -34,6 +35,10 @@ data Seat { region: u32, rank: u32, row: u32 }
 // Each open tile has a row, which only covers its own region. It's empty if there's no way out.
 pub type Table { pub readonly grid: Grid, seats: List<Seat>, shelf: Shelf }
   where seats.size == grid.costs.size
+  claim tells_reach(@grid, @seats)
+  claim every tile, seat in @seats {
+    seat.region == no_region or steers(@grid, @seats, @shelf, tile, seat.row)
+  }
 
 // Makes a table whose rows have the sizes that `run_count` gives, and the runs that `read` copies
 // out. Both take a tile. Returns none unless each row has an allowed move for each destination.
@@ -43,6 +48,8 @@ fn Table.of(
   run_count: fn(Size) -> Size,
   read: pure fn(Size, edit [Run]),
 ) -> Table? {
+  proved require order.lists_tiles_of(grid) and order.tells_reach_in(grid)
+
   // Rows are shelved in the order of their tiles, so that a character's next one is near its last.
   tiles = order.regions.flatten()
   shapes = tiles.map(tile => Shape {
@@ -54,7 +61,24 @@ fn Table.of(
   if shapes.any(shape => (shape.run_count == 0) != (shape.rank_count == 1)) { return none }
   (shelf, handles) = try Shelf.of(shapes, (row, edit out) => read(tiles[row], edit out))
   var seats = order.places.map(place => Seat { region: place.region, rank: place.rank, row: 0 })
-  for row, tile in tiles { seats[tile].row = handles[row] }
+  prove every row, tile in tiles { steers_in(grid, order, shelf, tile, handles[row]) } by {
+    held_row_steers(grid, order, shelf, tile, handles[row], shapes[row])
+  }
+
+  for row, tile in tiles {
+    invariant are_placed_as(seats, order)
+    invariant every done in tiles[..row] { steers_in(grid, order, shelf, done, seats[done].row) }
+
+    seats[tile].row = handles[row]
+  }
+
+  prove every tile, place in order.places {
+    place.region == no_region or steers_in(grid, order, shelf, tile, seats[tile].row)
+  } by {
+    if place.region != no_region { is_in_flattened(order.regions, place.region, place.rank) }
+  }
+
+  proof seats_keep_the_order(grid, order, seats, shelf)
   Table { grid, seats, shelf }
 }
 
@@ -102,7 +126,9 @@ data Found { batch: u32 = 0, handle: u32 = 0, run_count: u32 = 0 }
 pub inline fn Table.next_step(self, from: Cell, goal: Cell) -> Step {
   claim (result is :unreachable) == not @can_reach(from, goal)
   claim (result is :arrived) == (from == goal and @can_reach(from, goal))
+  claim if result is :move(direction) { is_allowed(@grid, from, direction) }
   claim never allocates
+  claim never panics
   claim terminates
 
   from_tile = @grid.tile_at(from) else return :unreachable
@@ -115,6 +141,9 @@ pub inline fn Table.next_step(self, from: Cell, goal: Cell) -> Step {
 
 // Whether there's a route. This takes constant time, and reads no row.
 pub fn Table.can_reach(self, from: Cell, goal: Cell) -> Bool {
+  claim result == is_reachable(@grid, from, goal)
+  claim never panics
+
   @region_at(from) is some(region) and @region_at(goal) == region
 }
 

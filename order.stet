@@ -26,6 +26,7 @@ pub spec fn Order.lists_tiles_of(self, grid: Grid) -> Bool {
   @places.size == grid.costs.size
     and (every tile, place in @places { (place.region == no_region) == (grid.costs[tile] == wall) })
     and is_listed(@places, @regions)
+    and every tiles in @regions { tiles.size <= @places.size }
 }
 
 // Whether two cells are in one region exactly when a walk leads from the first to the second.
@@ -70,6 +71,10 @@ pub fn Order.of(grid: Grid) -> Order {
       proof flood_adds_a_region(grid, places_before, regions_before, places, tiles, tile)
       regions.push(tiles)
     }
+  }
+
+  prove every tiles in regions { tiles.size <= places.size } by {
+    pigeonhole_in_range(tiles, tile => Int(tile), 0, places.size)
   }
 
   order = Order { places, regions }

@@ -102,6 +102,7 @@ pub spec fn Shelf.row(self, handle: Int) -> [Run] {
 // Whether a row ascends from rank 0, and has a page for this rank if it's paged.
 pub spec fn Shelf.can_look_up(self, handle: Int, rank: Int) -> Bool {
   @has_row(handle)
+    and 0 <= rank < max_tiles
     and is_row(@row(handle), max_tiles)
     and if self is :paged(paged) { rank / page_size + 1 < paged.items[handle] }
 }
