@@ -147,8 +147,30 @@ pub fn Table.can_reach(self, from: Cell, goal: Cell) -> Bool {
   @region_at(from) is some(region) and @region_at(goal) == region
 }
 
+// Whether each of these cells is where `next_step` leads from the one before.
+pub spec fn Table.follows_moves(self, cells: [Cell], goal: Cell) -> Bool {
+  every i in 1..cells.size {
+    @next_step(cells[i - 1], goal) is :move(direction)
+      and is_moved(cells[i - 1], direction, cells[i])
+  }
+}
+
+spec fn is_moved(from: Cell, direction: Direction, to: Cell) -> Bool {
+  to.x == from.x + direction.dx and to.y == from.y + direction.dy
+}
+
 // Follows the stored moves all the way, or returns none if the goal is unreachable.
 pub fn Table.route(self, from: Cell, goal: Cell) -> Route? {
+  claim (result is not none) == is_reachable(@grid, from, goal)
+  claim if result is some(route) {
+    walk = [from] + route.cells
+    walks.leads(@grid, walk, from, goal)
+      and route.cost == walks.cost_of_walk(@grid, walk)
+      and @follows_moves(walk, goal)
+  }
+
+  claim terminates
+
   var direction = match @next_step(from, goal) {
     :move(first) => first
     :arrived => return Route { cells: [], cost: 0 }
@@ -163,12 +185,25 @@ pub fn Table.route(self, from: Cell, goal: Cell) -> Route? {
   // Each pass is one straight stretch. Within it, the processor can guess where the next tiles are,
   // and fetch their rows before it has this one's.
   while cells.size < @seats.size {
+    invariant @has_walked([from] + cells, from, cell, goal, cost)
+    invariant @grid.tile_at(cell) == tile and @next_step(cell, goal) == :move(direction)
+    decreases @seats.size - cells.size
+
+    spec size_before = cells.size
     (heading, dx, dy, length) = (direction, direction.dx, direction.dy, direction.length)
     offset = dy * @grid.width + dx
     while direction == heading {
+      invariant @has_walked([from] + cells, from, cell, goal, cost)
+      invariant @grid.tile_at(cell) == tile and @next_step(cell, goal) == :move(direction)
+      invariant cells.size > size_before or cells.size == size_before and direction == heading
+      decreases if offset > 0 { @seats.size - tile } else { tile }
+
+      proof walks_on(self, [from] + cells, from, cell, direction, goal, cost)
+      spec walked = [from] + cells
       (tile, cell) = (tile + offset, Cell { x: cell.x + dx, y: cell.y + dy })
       cost += length * Int(@grid.costs[tile])
       cells.push(cell)
+      prove [from] + cells == walked + [cell]
       if tile == goal_tile { return Route { cells, cost } }
       direction = @shelf.look_up(@seats[tile].row, rank)
     }

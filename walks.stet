@@ -25,9 +25,10 @@ pub spec fn cost_of_step(grid: Grid, from: Cell, to: Cell) -> Int {
   if from.x == to.x or from.y == to.y { 10 * cost } else { 14 * cost }
 }
 
-// Whether moving in a direction is a step. The first test only shows that `moved` can't overflow.
+// Whether moving in a direction is a step. The first test only shows that the sums can't overflow.
 pub spec fn is_allowed(grid: Grid, from: Cell, direction: Direction) -> Bool {
-  cost_at(grid, from.x, from.y) > 0 and is_step(grid, from, from.moved(direction))
+  cost_at(grid, from.x, from.y) > 0
+    and is_step(grid, from, Cell { x: from.x + direction.dx, y: from.y + direction.dy })
 }
 
 // The cells that a character stands on in turn, from its start to its goal. It may be of any
@@ -40,6 +41,12 @@ pub spec fn leads(grid: Grid, cells: [Cell], from: Cell, goal: Cell) -> Bool {
     and cells[cells.size - 1] == goal
     and cost_at(grid, from.x, from.y) > 0
     and every i in 1..cells.size { is_step(grid, cells[i - 1], cells[i]) }
+}
+
+pub spec fn cost_of_walk(grid: Grid, cells: [Cell]) -> Int {
+  last = cells.size - 1
+  if last < 1 { return 0 }
+  cost_of_walk(grid, cells[..last]) + cost_of_step(grid, cells[last - 1], cells[last])
 }
 
 pub spec fn is_reachable(grid: Grid, from: Cell, goal: Cell) -> Bool {

@@ -92,3 +92,41 @@ proof fn seats_keep_the_order(grid: Grid, order: Order, seats: [Seat], shelf: Sh
     seated_region(grid, seats, cell) == orders.region_at(grid, order.places, cell)
   }
 }
+
+// Whether `cells` lead from `from` to `at` at this cost, by the stored moves toward `goal`.
+spec fn Table.has_walked(self, cells: [Cell], from: Cell, at: Cell, goal: Cell, cost: Int) -> Bool {
+  opaque
+  walks.leads(@grid, cells, from, at)
+    and cost == walks.cost_of_walk(@grid, cells)
+    and @follows_moves(cells, goal)
+}
+
+proof fn walks_on(
+  paths: Table,
+  cells: [Cell],
+  from: Cell,
+  at: Cell,
+  direction: Direction,
+  goal: Cell,
+  cost: Int,
+) {
+  spec grid = paths.grid
+  spec next = at.moved(direction)
+
+  require paths.next_step(at, goal) == :move(direction)
+  require paths.has_walked(cells, from, at, goal, cost)
+
+  claim grid.tile_at(next) is some(tile)
+    and paths.has_walked(
+      cells + [next],
+      from,
+      next,
+      goal,
+      cost + direction.length * grid.costs[tile],
+    )
+  claim paths.can_reach(next, goal)
+
+  walks.reaches_itself(grid, at)
+  walks.reaches_further(grid, at, at, next)
+  prove (cells + [next])[..cells.size] == cells
+}
