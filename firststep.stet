@@ -30,7 +30,7 @@ pub type Step = move(Direction) | arrived | unreachable
 pub data Route { cells: List<Cell>, cost: Int }
 
 // A tile's place in the order, and its row's handle on the shelf.
-data Seat { region: u32, rank: u32, row: u32 }
+data Seat { region: u32, rank: u32 where it < grids.max_tiles, row: u32 }
 
 // Each open tile has a row, which only covers its own region. It's empty if there's no way out.
 pub type Table { pub readonly grid: Grid, seats: List<Seat>, shelf: Shelf }

@@ -9,32 +9,11 @@ part proofs/shelf
 import parallel
 import ./grid { Direction, max_tiles }
 import ./runs { MoveSet, Rank, Run, any_move, gives, is_ascending, is_row, keeps_to }
+import ./search { last_at_most, window_size }
 
 // A page has the runs that start within this many ranks, which is what 16 bits leave room for.
 const page_bits = 13
 pub const page_size = 1 << page_bits
-
-// A search ends with this many halvings, which are enough for nearly every page.
-const last_halvings = 6
-const last_choices = 1 << last_halvings
-
-type Half = u8 where it <= last_choices / 2
-
-// For each number of runs beyond the first, how far ahead each of those halvings looks. Reading
-// these is faster than working them out.
-const halves: [[Half; last_halvings]; last_choices] = all_halves()
-
-fn all_halves() -> [[Half; last_halvings]; last_choices] {
-  var all: [[Half; last_halvings]; last_choices] = [[0; last_halvings]; last_choices]
-  for rest in 0..last_choices {
-    for level in 0..last_halvings { all[rest][level] = u8((rest + (1 << level)) >> (level + 1)) }
-  }
-
-  all
-}
-
-// By Half's range alone they stay within this many items, so one check of that covers them all.
-const window_size = last_halvings * last_choices / 2 + 1
 
 // Row i is runs[starts[i]..starts[i + 1]], and i is its handle.
 pub data Plain { starts: List<Size>, runs: List<Run> }
@@ -442,8 +421,15 @@ pub inline fn Shelf.look_up(self, handle: Size, rank: Rank) -> Direction {
 
   match self {
     :paged(paged) => paged.look_up(handle, rank)
-    :plain(plain) => runs.look_up(plain.runs[plain.starts[handle]..plain.starts[handle + 1]], rank)
+    :plain(plain) => plain.look_up(handle, rank)
   }
+}
+
+fn Plain.look_up(self, handle: Size, rank: Rank) -> Direction {
+  proved require Shelf.plain(self).can_look_up(handle, rank)
+  claim gives(Shelf.plain(self).row(handle), rank, result)
+
+  runs.look_up(@runs[@starts[handle]..@starts[handle + 1]], rank)
 }
 
 // A binary search that begins at the run just before the destination's page, since that one covers
@@ -460,62 +446,18 @@ inline fn Paged.look_up(self, handle: Size, rank: Rank) -> Direction {
   // A row is seldom in the cache. This fetches all of a usual one, while the header is on its way.
   for line in 1..=6 { @items.prefetch(handle + 32 * line) }
 
-  page = handle + (rank >> page_bits)
-  (start, end) = (Int(@items[page]), Int(@items[page + 1]))
-  key = u16((rank & (page_size - 1)) * 8 + 7)
+  page = rank >> page_bits
+  spec (start, end) = (items[page], items[page + 1])
   spec first_run = handle + items[0]
-  prove is_page_start(row, rank / page_size, start - items[0])
-  prove is_page_start(row, rank / page_size + 1, end - items[0])
+  prove is_page_start(row, page, start - items[0]) and is_page_start(row, page + 1, end - items[0])
+  prove end == items.size or row[end - items[0]] / 0x1_0000 > page
+  prove start <= end
   prove every at in handle + start..handle + end {
-    row[at - first_run] == rank / page_size * 0x1_0000 + @items[at]
+    row[at - first_run] == page * 0x1_0000 + @items[at]
   }
 
-  found = last_at_most(@items, handle + start - 1, end - start, key)
+  found = last_at_most(@items, handle, page, u16((rank & (page_size - 1)) * 8 + 7))
   prove runs.covers(row, found - first_run, rank)
   prove @items[found] == row[found - first_run] % 0x1_0000
   Direction.all[@items[found] & 7]
-}
-
-// Searches the `count` items after the one at `before`, which ascend. Returns the position of the
-// last that's at most `key`, or else `before`.
-inline fn last_at_most(items: [u16], before: Size, count: Size, key: u16) -> Size {
-  spec end = before + count + 1
-
-  proved require before + count + window_size <= items.size
-  proved require every j in before + 1..end {
-    every i in before + 1..j { items[i] <= items[j] }
-  }
-
-  claim before <= result < end
-  claim result == before or items[result] <= key
-  claim every i in result + 1..end { items[i] > key }
-
-  // The answer is the item at `first`, or one of the `rest` after it.
-  var first = before, rest = count
-  while rest >= last_choices {
-    invariant before <= first and first + rest < end
-    invariant first == before or items[first] <= key
-    invariant every i in first + rest + 1..end { items[i] > key }
-
-    half = (rest + 1) >> 1
-    first = if items[first + half] <= key { first + half } else { first }
-    rest -= half
-  }
-
-  // The last halvings are always all done, even if they have nothing left to halve. With no branch
-  // to guess wrong, the processor can start on the next character while this one waits for memory.
-  window = items[first..first + window_size]
-  var at = 0
-  spec var left = rest
-  for level, half in halves[rest] {
-    invariant left == rest >> level and 0 <= at and at + left <= rest
-    invariant first + at == before or window[at] <= key
-    invariant every i in first + at + left + 1..end { items[i] > key }
-
-    prove half == (left + 1) / 2 by { cases level }
-    at = if window[at + half] <= key { at + half } else { at }
-    spec left -= half
-  }
-
-  first + at
 }
