@@ -1,13 +1,15 @@
 // Turns the best moves from a batch of sources into rows of runs, with one source in each vector
 // lane.
 
+part proofs/compressor
+
 import masks
 import cpu/simd512
-import ./grid { Direction }
+import ./grid { Direction, max_tiles }
 import ./matrix { Matrix }
 import ./moves { lane_count }
 import ./outlook { Stretch }
-import ./runs { MoveSet, Run, any_move, pack }
+import ./runs { MoveSet, Run, any_move, covers, direction_of, has_move, is_row, pack }
 
 // Where the runs of the lanes in `lanes` end. `common` has the moves that suit all of each.
 data Ending { common: [MoveSet; lane_count], lanes: u64, next_start: u32 }
@@ -28,6 +30,42 @@ pub type Compressor {
 pub fn Compressor.new() -> Compressor { Compressor {} }
 
 pub fn Compressor.row(self, lane: Size) -> [Run] { @runs[@bounds[lane]..@bounds[lane + 1]] }
+
+// Whether a row gives each destination one of its best moves, which are choices[i] in stretch i.
+pub spec fn serves(row: [Run], stretches: [Stretch], choices: [MoveSet]) -> Bool {
+  is_row(row, max_tiles) and every i, moves in choices {
+    every rank in 0..max_tiles {
+      every j, run in row {
+        if is_in_stretch(stretches, i, rank) and covers(row, j, rank) {
+          has_move(moves, direction_of(run))
+        }
+      }
+    }
+  }
+}
+
+spec fn is_in_stretch(stretches: [Stretch], i: Int, rank: Int) -> Bool {
+  0 <= i < stretches.size
+    and stretches[i].start <= rank
+    and (i == stretches.size - 1 or rank < stretches[i + 1].start)
+}
+
+// Whether each destination is in one stretch, and has some best move.
+pub spec fn can_be_served(stretches: [Stretch], choices: [MoveSet]) -> Bool {
+  stretches.size == choices.size
+    and (every moves in choices { moves != 0 })
+    and (stretches.size == 0 or stretches[0].start == 0)
+    and every j, stretch in stretches {
+      stretch.start < max_tiles and every i in 0..j { stretches[i].start < stretch.start }
+    }
+}
+
+pub spec fn is_shortest(row: [Run], stretches: [Stretch], choices: [MoveSet]) -> Bool {
+  opaque
+  serves(row, stretches, choices) and every other: List<Run> {
+    if serves(other, stretches, choices) { row.size <= other.size }
+  }
+}
 
 // Finds, for each of `size` lanes from `first_lane` on, the row with the fewest runs that gives
 // each destination one of its best moves.
