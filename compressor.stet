@@ -67,6 +67,11 @@ pub spec fn is_shortest(row: [Run], stretches: [Stretch], choices: [MoveSet]) ->
   }
 }
 
+// One source's best moves to each stretch.
+pub spec fn choices_of(best: Matrix<MoveSet>, stretches: [Stretch], lane: Int) -> [MoveSet] {
+  stretches.map(stretch => best.items.get(stretch.row * best.stride + lane) else 0)
+}
+
 // Finds, for each of `size` lanes from `first_lane` on, the row with the fewest runs that gives
 // each destination one of its best moves.
 //
@@ -80,63 +85,281 @@ pub simd fn Compressor.run(
   size: Size,
   stretches: [Stretch],
 ) {
+  require 1 <= size <= lane_count
+  claim every lane in 0..size {
+    choices = choices_of(best, stretches, first_lane + lane)
+    @bounds[lane] <= @bounds[lane + 1] <= @runs.size
+      and if can_be_served(stretches, choices) { is_shortest(@row(lane), stretches, choices) }
+  }
+
   simd512.enable()
-  used = u64.max_value() >> (lane_count - size)
   var common = [any_move; lane_count], turn_count: Size = 0
   var endings = [Ending { common, lanes: 0, next_start: 0 }; stretches_at_once]
-  for chunk in stretches.chunks(stretches_at_once) {
-    var count: Size = 0
-    for stretch in chunk {
-      here = best.items[stretch.row * best.stride + first_lane..][..lane_count]
-      lanes = masks.bitmask_x64(k => common[k] & here[k] == 0) & used
-      endings[count] = Ending { common, lanes, next_start: stretch.start }
-      count += Int(lanes != 0)
-      for k in 0..lane_count {
-        common[k] = if common[k] & here[k] == 0 { here[k] } else { common[k] & here[k] }
-      }
+  for chunk in 0..stretches.size.ceil_div(stretches_at_once) {
+    invariant turn_count <= @turns.size and every turn in @turns[..turn_count] { turn.lane < size }
+    invariant every lane in 0..size {
+      choices = choices_of(best, stretches, first_lane + lane)
+      done = min(chunk * stretches_at_once, stretches.size)
+      common[lane] == common_after(choices, done)
+        and after_turns(@turns[..turn_count], lane) == draft_after(stretches, choices, done)
     }
 
-    @turns.grow_to(turn_count + (count + 1) * lane_count, Turn {
-      lane: 0,
-      common: 0,
-      next_start: 0,
-    })
+    count = find_endings(
+      best,
+      first_lane,
+      size,
+      stretches,
+      chunk * stretches_at_once,
+      edit common,
+      edit endings,
+    )
+    turn_count = add_turns(edit @turns, turn_count, endings[..count], size)
+  }
 
-    for ending in endings[..count] {
-      var lanes = ending.lanes, at = turn_count
-      turn_count += lanes.count_ones()
-      while at < turn_count {
-        for edit turn in @turns[at..at + 8] {
-          lane = lanes.trailing_zeros() % lane_count
-          turn = Turn { lane: u8(lane), common: ending.common[lane], next_start: ending.next_start }
-          lanes = masks.clear_first_set_bit(lanes)
-        }
-
-        at += 8
-      }
+  gather(@turns[..turn_count], common, size, edit @runs, edit @bounds)
+  prove every lane in 0..size {
+    choices = choices_of(best, stretches, first_lane + lane)
+    if can_be_served(stretches, choices) {
+      is_shortest(@runs[@bounds[lane]..@bounds[lane + 1]], stretches, choices)
     }
+  } by {
+    greedy_row_is_shortest(stretches, choices_of(best, stretches, first_lane + lane))
+  }
+}
+
+// Reads a chunk of stretches from `first` on, and returns the number of endings that it has.
+inline fn find_endings(
+  best: Matrix<MoveSet>,
+  first_lane: Size,
+  size: Size,
+  stretches: [Stretch],
+  first: Size,
+  edit common: [MoveSet; lane_count],
+  edit endings: [Ending; stretches_at_once],
+) -> Size {
+  proved require 1 <= size <= lane_count and first <= stretches.size
+  proved require every lane in 0..size {
+    common[lane] == common_after(choices_of(best, stretches, first_lane + lane), first)
+  }
+
+  claim result <= stretches_at_once and keep_to_lanes(endings[..result], size)
+  claim every lane in 0..size {
+    choices = choices_of(best, stretches, first_lane + lane)
+    is_read(
+      stretches,
+      choices,
+      first,
+      min(first + stretches_at_once, stretches.size),
+      common[lane],
+      endings[..result],
+      lane,
+    )
+  }
+
+  used = u64.max_value() >> (lane_count - size)
+  prove every k in 0..lane_count { has_bit(used, k) == (k < size) }
+  var count: Size = 0
+  for i in first..min(first + stretches_at_once, stretches.size) {
+    invariant count <= i - first and keep_to_lanes(endings[..count], size)
+    invariant every lane in 0..size {
+      is_read(
+        stretches,
+        choices_of(best, stretches, first_lane + lane),
+        first,
+        i,
+        common[lane],
+        endings[..count],
+        lane,
+      )
+    }
+
+    spec (before, earlier) = (common, endings[..count])
+    stretch = stretches[i]
+    here = best.items[stretch.row * best.stride + first_lane..][..lane_count]
+    lanes = masks.bitmask_x64(k => common[k] & here[k] == 0) & used
+    prove every k in 0..lane_count { has_bit(lanes, k) == (k < size and common[k] & here[k] == 0) }
+    endings[count] = Ending { common, lanes, next_start: stretch.start }
+    spec ending = endings[count]
+    count += Int(lanes != 0)
+    prove endings[..count] == if lanes == 0 { earlier } else { earlier + [ending] }
+    for k in 0..lane_count {
+      invariant every j in 0..lane_count {
+        common[j]
+          == if j >= k {
+            before[j]
+          } else if before[j] & here[j] == 0 {
+            here[j]
+          } else {
+            before[j] & here[j]
+          }
+      }
+
+      common[k] = if common[k] & here[k] == 0 { here[k] } else { common[k] & here[k] }
+    }
+
+    prove every lane in 0..size {
+      is_read(
+        stretches,
+        choices_of(best, stretches, first_lane + lane),
+        first,
+        i + 1,
+        common[lane],
+        endings[..count],
+        lane,
+      )
+    } by {
+      choices = choices_of(best, stretches, first_lane + lane)
+      prove choices[i] == here[lane]
+      reads_on(stretches, choices, first, i, earlier, ending, lane)
+    }
+  }
+
+  count
+}
+
+// Adds a turn for each lane of each ending, after the first `count` turns. Returns the new count.
+inline fn add_turns(edit turns: List<Turn>, count: Size, endings: [Ending], size: Size) -> Size {
+  proved require count <= turns.size and every turn in turns[..count] { turn.lane < size }
+  proved require keep_to_lanes(endings, size)
+  claim result <= turns.size and every turn in turns[..result] { turn.lane < size }
+  claim every lane in 0..lane_count {
+    after_turns(turns[..result], lane)
+      == after_endings(after_turns((old turns)[..count], lane), endings, lane)
+  }
+
+  turns.grow_to(count + (endings.size + 1) * lane_count, Turn { lane: 0, common: 0, next_start: 0 })
+  prove turns[..count] == (old turns)[..count]
+  var end = count
+  for i, ending in endings {
+    invariant end <= turns.size and every turn in turns[..end] { turn.lane < size }
+    invariant every lane in 0..lane_count {
+      after_turns(turns[..end], lane)
+        == after_endings(after_turns((old turns)[..count], lane), endings[..i], lane)
+    }
+
+    end = add_ending(edit turns, end, ending, size)
+    prove endings[..i + 1][..i] == endings[..i]
+  }
+
+  prove endings[..endings.size] == endings
+  end
+}
+
+// The same for one ending. This may overwrite up to seven turns after its last.
+inline fn add_ending(edit turns: [Turn], count: Size, ending: Ending, size: Size) -> Size {
+  spec before = (old turns)[..count]
+
+  proved require count <= turns.size and every turn in turns[..count] { turn.lane < size }
+  proved require every k in size..lane_count { not has_bit(ending.lanes, k) }
+  claim result <= turns.size and every turn in turns[..result] { turn.lane < size }
+  claim every lane in 0..lane_count {
+    after_turns(turns[..result], lane) == after_turns(before, lane).after(ending, lane)
+  }
+
+  var lanes = ending.lanes, at = count
+  end = count + lanes.count_ones()
+  while at < end {
+    invariant at <= turns.size and lanes.count_ones() == max(end - at, 0)
+    invariant is_partly_added(before, turns[..min(at, end)], ending, lanes, size)
+
+    for i in 0..8 {
+      invariant lanes.count_ones() == max(end - at - i, 0)
+      invariant is_partly_added(before, turns[..min(at + i, end)], ending, lanes, size)
+
+      spec (added, left) = (turns[..min(at + i, end)], lanes)
+      lane = lanes.trailing_zeros() % lane_count
+      turns[at + i] = Turn {
+        lane: u8(lane),
+        common: ending.common[lane],
+        next_start: ending.next_start,
+      }
+
+      lanes = masks.clear_first_set_bit(lanes)
+      proof clears_one_bit(left)
+      prove turns[..min(at + i + 1, end)] == if left == 0 { added } else { added + [turns[at + i]] }
+      proof if left != 0 { adds_on(before, added, ending, left, size, turns[at + i]) }
+    }
+
+    at += 8
+  }
+
+  proof clears_one_bit(lanes)
+  prove lanes == 0 and end <= turns.size
+  proof all_are_added(before, turns[..end], ending, size)
+  end
+}
+
+// Turns each lane's turns into its row, whose last run has the `common` moves.
+inline fn gather(
+  turns: [Turn],
+  common: [MoveSet; lane_count],
+  size: Size,
+  edit rows: List<Run>,
+  edit bounds: [Size; lane_count + 1],
+) {
+  proved require size <= lane_count and every turn in turns { turn.lane < size }
+  claim every lane in 0..size {
+    bounds[lane] <= bounds[lane + 1] <= rows.size
+      and rows[bounds[lane]..bounds[lane + 1]]
+        == after_turns(turns, lane).row(common[lane].trailing_zeros())
   }
 
   // Each lane also has a last run, which no turn ends.
   var sizes = [1; 256]
-  for turn in @turns[..turn_count] { sizes[turn.lane] += 1 }
+  for i, turn in turns {
+    invariant every lane in 0..size { sizes[lane] == 1 + after_turns(turns[..i], lane).runs.size }
 
-  var next = [0; 256], starts = [u32(0); 256], end: Size = 0
-  for lane in 0..size {
-    next[lane] = end
-    end += sizes[lane]
-    @bounds[lane + 1] = end
+    sizes[turn.lane] += 1
+    prove turns[..i + 1][..i] == turns[..i]
   }
 
-  @runs.grow_to(end, 0)
-  edit all = @runs[..end]
-  for turn in @turns[..turn_count] {
+  prove turns[..turns.size] == turns
+  var next = [0; 256], starts = [u32(0); 256], end: Size = 0
+  bounds[0] = 0
+  for lane in 0..size {
+    invariant end == bounds[lane] and every b in 0..lane + 1 {
+      every a in 0..b { bounds[a] < bounds[b] }
+    }
+
+    invariant every a in 0..lane {
+      next[a] == bounds[a] and bounds[a + 1] == bounds[a] + sizes[a]
+    }
+
+    next[lane] = end
+    end += sizes[lane]
+    bounds[lane + 1] = end
+  }
+
+  rows.grow_to(end, 0)
+  edit all = rows[..end]
+  for i, turn in turns {
+    invariant every lane in 0..size {
+      is_gathered(all, bounds[lane], next[lane], starts[lane], after_turns(turns[..i], lane))
+    }
+
+    prove turns[..i + 1][..i] == turns[..i]
+    proof later_turns_add_runs(turns, i + 1, turn.lane)
+    prove bounds[turn.lane] <= next[turn.lane] < bounds[turn.lane + 1]
+    prove every lane in 0..size { next[lane] < bounds[lane + 1] } by {
+      later_turns_add_runs(turns, i, lane)
+    }
+
     all[next[turn.lane]] = run_of(starts[turn.lane], turn.common)
     next[turn.lane] += 1
     starts[turn.lane] = turn.next_start
   }
 
-  for lane in 0..size { all[next[lane]] = run_of(starts[lane], common[lane]) }
+  for lane in 0..size {
+    invariant every a in 0..size {
+      draft = after_turns(turns, a)
+      is_gathered(all, bounds[a], next[a], starts[a], draft)
+        and if a < lane {
+          all[next[a]] == u32.wrap(8 * Int(draft.start) + common[a].trailing_zeros())
+        }
+    }
+
+    all[next[lane]] = run_of(starts[lane], common[lane])
+  }
 }
 
 // Of the moves that suit a whole run, it gets the first.

@@ -149,3 +149,135 @@ proof fn draft_stays_ahead(stretches: [Stretch], choices: [MoveSet], count: Int,
     prove run_at(other, stretches[count - 2].start) <= at
   }
 }
+
+// The rest shows that the vector code makes that row in each lane.
+
+spec fn Draft.after(self, ending: Ending, lane: Int) -> Draft {
+  if not (0 <= lane < lane_count and has_bit(ending.lanes, lane)) { return self }
+  @turned(ending.common[lane], ending.next_start)
+}
+
+spec fn after_endings(draft: Draft, endings: [Ending], lane: Int) -> Draft {
+  last = endings.last() else return draft
+  after_endings(draft, endings[..endings.size - 1], lane).after(last, lane)
+}
+
+spec fn after_turns(turns: [Turn], lane: Int) -> Draft {
+  last = turns.last() else return Draft {}
+  draft = after_turns(turns[..turns.size - 1], lane)
+  if last.lane == lane { draft.turned(last.common, last.next_start) } else { draft }
+}
+
+spec fn keep_to_lanes(endings: [Ending], size: Size) -> Bool {
+  every ending in endings {
+    every k in size..lane_count { not has_bit(ending.lanes, k) }
+  }
+}
+
+// Whether `common` and `endings` are what a lane makes of the stretches from `first` up to `end`.
+spec fn is_read(
+  stretches: [Stretch],
+  choices: [MoveSet],
+  first: Int,
+  end: Int,
+  common: MoveSet,
+  endings: [Ending],
+  lane: Int,
+) -> Bool {
+  common == common_after(choices, end)
+    and after_endings(draft_after(stretches, choices, first), endings, lane)
+      == draft_after(stretches, choices, end)
+}
+
+proof fn reads_on(
+  stretches: [Stretch],
+  choices: [MoveSet],
+  first: Int,
+  i: Int,
+  endings: [Ending],
+  ending: Ending,
+  lane: Int,
+) {
+  require 0 <= i < stretches.size == choices.size and 0 <= lane < lane_count
+  require is_read(stretches, choices, first, i, ending.common[lane], endings, lane)
+  require ending.next_start == stretches[i].start
+  require has_bit(ending.lanes, lane) == (ending.common[lane] & choices[i] == 0)
+  claim is_read(
+    stretches,
+    choices,
+    first,
+    i + 1,
+    common_after(choices, i + 1),
+    if ending.lanes == 0 { endings } else { endings + [ending] },
+    lane,
+  )
+
+  prove (endings + [ending])[..endings.size] == endings
+}
+
+// Whether `turns` is `before`, and then a turn for each of an ending's lanes that isn't `left`.
+spec fn is_partly_added(
+  before: [Turn],
+  turns: [Turn],
+  ending: Ending,
+  left: u64,
+  size: Size,
+) -> Bool {
+  (every turn in turns { turn.lane < size }) and every lane in 0..lane_count {
+    draft = after_turns(before, lane)
+    (has_bit(ending.lanes, lane) or not has_bit(left, lane))
+      and after_turns(turns, lane)
+        == if has_bit(left, lane) { draft } else { draft.after(ending, lane) }
+  }
+}
+
+proof fn clears_one_bit(lanes: u64) {
+  spec rest = masks.clear_first_set_bit(lanes)
+
+  claim rest.count_ones() == max(lanes.count_ones() - 1, 0)
+    and (lanes.count_ones() == 0) == (lanes == 0)
+  claim lanes == 0 or lanes.trailing_zeros() < 64 and has_bit(lanes, lanes.trailing_zeros())
+  claim every k in 0..64 {
+    has_bit(rest, k) == (has_bit(lanes, k) and k != lanes.trailing_zeros())
+  }
+}
+
+proof fn adds_on(before: [Turn], turns: [Turn], ending: Ending, left: u64, size: Size, turn: Turn) {
+  require left != 0 and is_partly_added(before, turns, ending, left, size)
+  require every k in size..lane_count { not has_bit(ending.lanes, k) }
+  require turn.lane == left.trailing_zeros() < lane_count
+  require turn.common == ending.common[turn.lane] and turn.next_start == ending.next_start
+  claim is_partly_added(before, turns + [turn], ending, masks.clear_first_set_bit(left), size)
+
+  clears_one_bit(left)
+  prove (turns + [turn])[..turns.size] == turns
+}
+
+proof fn all_are_added(before: [Turn], turns: [Turn], ending: Ending, size: Size) {
+  require is_partly_added(before, turns, ending, 0, size)
+  claim every lane in 0..lane_count {
+    after_turns(turns, lane) == after_turns(before, lane).after(ending, lane)
+  }
+
+  zero_has_no_bits()
+}
+
+// Whether a draft's runs are in all[from..to].
+spec fn is_gathered(all: [Run], from: Int, to: Int, start: u32, draft: Draft) -> Bool {
+  0 <= from
+    and to == from + draft.runs.size
+    and to <= all.size
+    and start == draft.start
+    and every at in from..to { all[at] == draft.runs[at - from] }
+}
+
+proof fn later_turns_add_runs(turns: [Turn], count: Int, lane: Int) {
+  require 0 <= count <= turns.size
+  decreases turns.size - count
+  claim after_turns(turns[..count], lane).runs.size <= after_turns(turns, lane).runs.size
+
+  if count < turns.size {
+    prove turns[..count + 1][..count] == turns[..count]
+    later_turns_add_runs(turns, count + 1, lane)
+  }
+}
