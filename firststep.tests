@@ -96,6 +96,58 @@ test "random maps obey the rules" (width: Side, height: Side, movement: Movement
   expect_every_rule(model.random_grid(width, height, movement, edit rng))
 }
 
+// Checks all that a table says about going from one open tile, against a search from there.
+fn expect_true_row(paths: Table, order: Order, from: Size) {
+  grid = paths.grid
+  best = model.best_moves(grid, from)
+  for goal, moves in best {
+    match paths.next_step(grid.cell_at(from), grid.cell_at(goal)) {
+      :move(direction) => expect goal != from and (moves >> Int(direction)) & 1 == 1
+      :arrived => expect goal == from
+      :unreachable => expect moves == 0
+    }
+  }
+
+  destinations = order.regions[order.places[from].region]
+  expect paths.row_size(from)
+    == model.fewest_runs_by(from, destinations, (to, direction) => (best[to] >> direction) & 1 == 1)
+}
+
+// Checks the row of every `interval`th open tile, and returns the table.
+fn checked_table(grid: Grid, interval: Size) -> Table {
+  (paths, order) = (Table.build(grid), Order.of(grid))
+  expect Table.from_bytes(paths.to_bytes()) == paths
+  for i, tile in order.regions.flatten() {
+    if i % interval == 0 { expect_true_row(paths, order, tile) }
+  }
+
+  paths
+}
+
+test "every row is right on maps that take several batches" (movement: Movement, seed: Int) {
+  var rng = random.new(seed)
+  width = rng.between(4, 100)
+  _ = checked_table(model.random_grid(width, 400 / width, movement, edit rng), 1)
+}
+
+test "rows are right in a region that takes several jobs and pages" {
+  set_time_limit(120s)
+
+  // The first has many ties and 16-bit costs, and the second has 32-bit ones.
+  palette: List<u8> = each([0, 1, 1, 1, 1, 1, 2], [0, 1, 1, 9, 254, 255, 255])
+  var rng = random.new(1)
+  costs = List.filled_by(100 * 100, _ => palette[rng.below(palette.size)])
+  grid = Grid.new(100, 100, costs, each(Movement.all))
+  expect Order.of(grid).regions.any(tiles => tiles.size > max(shelf.page_size, rows.Limits {}.job))
+  expect checked_table(grid, 401).shelf is :paged(_)
+}
+
+test "rows are right in a corridor that's too long to be worth paging" {
+  set_time_limit(120s)
+  grid = Grid.new(45_000, 1, List.filled_by(45_000, x => u8(1 + x % 9)), :eight_way)
+  expect checked_table(grid, 14_999).shelf is :plain(_)
+}
+
 // The plain version of `route`, which asks for one step at a time.
 fn plain_route(paths: Table, from: Cell, goal: Cell) -> Route? {
   var route = Route { cells: [], cost: 0 }, cell = from

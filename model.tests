@@ -50,9 +50,44 @@ pub fn lowest_costs(grid: Grid) -> List<List<Int>> {
   lowest
 }
 
+// Returns all the first moves that begin a cheapest route to each tile, by Dijkstra's algorithm.
+// Each is a bit. A tile that can't be reached has none, and the source has them all.
+pub fn best_moves(grid: Grid, source: Size) -> List<u8> {
+  var distances = List.filled(grid.costs.size, Int.max_value())
+  var best = List.filled(grid.costs.size, u8(0))
+  var queue = Heap<(Int, Int)>()
+  (distances[source], best[source]) = (0, 0xff)
+  queue.push((0, source), (a, b) => a < b)
+  while queue.pop((a, b) => a < b) is some((distance, at)) {
+    if distance > distances[at] { continue }
+    for direction in 0..8 {
+      step = try_move(grid, at, direction) else continue
+      total = distance + step.cost
+      first = if at == source { u8(1) << direction } else { best[at] }
+      if total < distances[step.to] {
+        distances[step.to] = total
+        best[step.to] = first
+        queue.push((total, step.to), (a, b) => a < b)
+      } else if total == distances[step.to] {
+        best[step.to] |= first
+      }
+    }
+  }
+
+  best
+}
+
 // Returns the fewest runs that give each destination a best move. It weighs every way to choose the
 // moves, and so doesn't share the package's belief that each run should be as long as it can.
 pub fn fewest_runs(grid: Grid, lowest: [List<Int>], from: Int, destinations: [u32]) -> Int {
+  fewest_runs_by(from, destinations, (to, direction) => {
+    try_move(grid, from, direction) is some(move)
+      and move.cost + lowest[move.to][to] == lowest[from][to]
+  })
+}
+
+// The same, given a test of whether a direction is best for a destination.
+pub fn fewest_runs_by(from: Int, destinations: [u32], is_best: fn(Int, Int) -> Bool) -> Int {
   if destinations.all(to => to == from) { return 0 }
 
   // For each direction, the fewest runs so far if the last one has that direction.
@@ -61,9 +96,11 @@ pub fn fewest_runs(grid: Grid, lowest: [List<Int>], from: Int, destinations: [u3
     if to == from { continue }
     with_new_run = (fewest.min() else panic("there are eight")) + 1
     for direction in 0..8 {
-      is_best = try_move(grid, from, direction) is some(move)
-        and move.cost + lowest[move.to][to] == lowest[from][to]
-      fewest[direction] = if is_best { min(fewest[direction], with_new_run) } else { no_route }
+      fewest[direction] = if is_best(to, direction) {
+        min(fewest[direction], with_new_run)
+      } else {
+        no_route
+      }
     }
   }
 

@@ -5,32 +5,6 @@ import ./order { Order }
 import ./parts { Part, max_leaf_size }
 import ./runs { MoveSet, Run, any_move, pack }
 
-// Returns all the first moves that begin a cheapest route to each tile, by Dijkstra's algorithm.
-fn plain_best_moves(grid: Grid, source: Size) -> List<MoveSet> {
-  var distances = List.filled(grid.costs.size, Int.max_value())
-  var best = List.filled(grid.costs.size, any_move)
-  var queue = Heap<(Int, Int)>()
-  distances[source] = 0
-  queue.push((0, source), (a, b) => a < b)
-  while queue.pop((a, b) => a < b) is some((distance, at)) {
-    if distance > distances[at] { continue }
-    for direction in 0..8 {
-      step = model.try_move(grid, at, direction) else continue
-      total = distance + step.cost
-      first = if at == source { u8(1) << direction } else { best[at] }
-      if total < distances[step.to] {
-        distances[step.to] = total
-        best[step.to] = first
-        queue.push((total, step.to), (a, b) => a < b)
-      } else if total == distances[step.to] {
-        best[step.to] |= first
-      }
-    }
-  }
-
-  best
-}
-
 fn plain_compress(best: [MoveSet]) -> List<Run> {
   var row = List<Run>(), start = 0, common = any_move
   for rank, moves in best {
@@ -57,7 +31,7 @@ fn expect_plain_rows(grid: Grid, interval: Size, build: fn(Region) -> List<Batch
     expect batch.start == node
     for handle in batch.handles {
       if node % interval == 0 {
-        best = plain_best_moves(grid, tiles[region.ranks[node]])
+        best = model.best_moves(grid, tiles[region.ranks[node]])
         var row = List.filled(batch.shelf.size_of(handle), u32(0))
         batch.shelf.read(handle, edit row)
         expect row == plain_compress(tiles.map(tile => best[tile]))
