@@ -7,6 +7,7 @@ pub module
 
 part saving, proofs/firststep
 
+import cost as work
 import crc
 import cursor
 import parallel
@@ -128,6 +129,7 @@ pub inline fn Table.next_step(self, from: Cell, goal: Cell) -> Step {
   claim (result is :arrived) == (from == goal and @can_reach(from, goal))
   claim if result is :move(direction) { is_allowed(@grid, from, direction) }
   claim never allocates
+  claim work.steps() <= 80  // That's passes of loops, however large the map, so nothing is scanned.
   claim never panics
   claim terminates
 
