@@ -1,7 +1,15 @@
-// The rules for moving on a map, as NOTES.md gives them, for claims to use. They share no code with
-// the package, and say nothing of its tables of directions.
+// The rules for moving on a map, as NOTES.md gives them, written apart from the code that follows
+// them. The package's claims are in these terms, so its users can have them too. None of this runs.
 
-import ./grid { Cell, Direction, Grid }
+pub module
+
+import ./grid
+
+pub type BadGrid = grid.BadGrid
+pub type Cell = grid.Cell
+pub type Direction = grid.Direction
+pub type Grid = grid.Grid
+pub type Movement = grid.Movement
 
 // What the tile at (x, y) costs to enter. That's 0 for a wall, and for what's off the map.
 pub spec fn cost_at(grid: Grid, x: Int, y: Int) -> Int {

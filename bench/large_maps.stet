@@ -1,13 +1,16 @@
 // Builds full-size tables on several threads, saves and loads them, and then has several threads
-// walk routes in them at once. Each route has to cost what a plain search says is the lowest.
+// walk routes in them at once. Each route has to cost what a plain search says is the lowest. For
+// some goals, the moves from every cell also have to pass a proved audit.
 
 import firststep { Cell, Direction, Grid, Movement, Table }
 import parallel
 import random
+import ./audit
 import ./maps { Kind }
 
 const sources_per_map = 12
 const goals_per_source = 1000
+const audits_per_map = 24
 
 // Returns the lowest cost to each tile that can be reached, by Dijkstra's algorithm.
 fn lowest_costs(grid: Grid, from: Cell) -> Map<Cell, Int> {
@@ -50,6 +53,12 @@ fn check(kind: Kind, side: Size, movement: Movement, checksum: u32) {
   paths = Table.from_bytes(bytes)
   reached = parallel.filled_by(sources_per_map, seed => check_routes(paths, grid, seed)).sum()
   if reached < goals_per_source { panic("too few routes were tried") }
+  open_tiles = List.filled_by(grid.costs.size, tile => tile).filter(tile => grid.costs[tile] != 0)
+  parallel.each_index(audits_per_map, i => {
+    goal = grid.cell_at(open_tiles[i * (open_tiles.size - 1) / (audits_per_map - 1)])
+    if not audit.leads_cheaply_to(paths, goal) { panic("some move toward {goal} isn't the best") }
+  })
+
   Console.print("{kind.name}, {side} by {side}, {movement.name}: {reached} routes are the cheapest")
 }
 
