@@ -258,34 +258,36 @@ inline fn add_ending(edit turns: [Turn], count: Size, ending: Ending, size: Size
 
   var lanes = ending.lanes, at = count
   end = count + lanes.count_ones()
+  proof none_are_added(before, ending, size)
   while at < end {
-    invariant at <= turns.size and lanes.count_ones() == max(end - at, 0)
-    invariant is_partly_added(before, turns[..min(at, end)], ending, lanes, size)
+    invariant at <= turns.size
+    invariant is_partly_added(before, turns[..min(at, end)], ending, lanes, max(end - at, 0), size)
 
     for i in 0..8 {
-      invariant lanes.count_ones() == max(end - at - i, 0)
-      invariant is_partly_added(before, turns[..min(at + i, end)], ending, lanes, size)
+      // Importers redo this proof, and it's much slower without this.
+      invariant at + i <= turns.size
+      invariant is_partly_added(
+        before,
+        turns[..min(at + i, end)],
+        ending,
+        lanes,
+        max(end - at - i, 0),
+        size,
+      )
 
       spec (added, left) = (turns[..min(at + i, end)], lanes)
       lane = lanes.trailing_zeros() % lane_count
-      turns[at + i] = Turn {
-        lane: u8(lane),
-        common: ending.common[lane],
-        next_start: ending.next_start,
-      }
-
+      turn = Turn { lane: u8(lane), common: ending.common[lane], next_start: ending.next_start }
+      turns[at + i] = turn
       lanes = masks.clear_first_set_bit(lanes)
-      proof clears_one_bit(left)
-      prove turns[..min(at + i + 1, end)] == if left == 0 { added } else { added + [turns[at + i]] }
-      proof if left != 0 { adds_on(before, added, ending, left, size, turns[at + i]) }
+      prove turns[..min(at + i + 1, end)] == if at + i < end { added + [turn] } else { added }
+      proof adds_on(before, added, ending, left, max(end - at - i, 0), size, turn)
     }
 
     at += 8
   }
 
-  proof clears_one_bit(lanes)
-  prove lanes == 0 and end <= turns.size
-  proof all_are_added(before, turns[..end], ending, size)
+  proof all_are_added(before, turns[..end], ending, lanes, size)
   end
 }
 

@@ -395,7 +395,7 @@ pub simd fn Shelf.read(self, handle: Size, edit out: [Run]) {
       spec marks = out
       for i, low in lows {
         invariant if is_asked_well {
-          out[..i] == wanted[..i]
+          (every j in 0..i { out[j] == wanted[j] })
             and (every j in i..out.size { out[j] == marks[j] })
             and high == if i == 0 { 0 } else { wanted[i - 1] / 0x1_0000 * 0x1_0000 }
         }

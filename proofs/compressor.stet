@@ -216,19 +216,29 @@ proof fn reads_on(
 }
 
 // Whether `turns` is `before`, and then a turn for each of an ending's lanes that isn't `left`.
+// `count` lanes are left.
 spec fn is_partly_added(
   before: [Turn],
   turns: [Turn],
   ending: Ending,
   left: u64,
+  count: Int,
   size: Size,
 ) -> Bool {
-  (every turn in turns { turn.lane < size }) and every lane in 0..lane_count {
-    draft = after_turns(before, lane)
-    (has_bit(ending.lanes, lane) or not has_bit(left, lane))
-      and after_turns(turns, lane)
-        == if has_bit(left, lane) { draft } else { draft.after(ending, lane) }
-  }
+  opaque
+  left.count_ones() == count
+    and (every turn in turns { turn.lane < size })
+    and every lane in 0..lane_count {
+      draft = after_turns(before, lane)
+      (has_bit(ending.lanes, lane) or not has_bit(left, lane))
+        and after_turns(turns, lane)
+          == if has_bit(left, lane) { draft } else { draft.after(ending, lane) }
+    }
+}
+
+proof fn none_are_added(before: [Turn], ending: Ending, size: Size) {
+  require every turn in before { turn.lane < size }
+  claim is_partly_added(before, before, ending, ending.lanes, ending.lanes.count_ones(), size)
 }
 
 proof fn clears_one_bit(lanes: u64) {
@@ -242,23 +252,42 @@ proof fn clears_one_bit(lanes: u64) {
   }
 }
 
-proof fn adds_on(before: [Turn], turns: [Turn], ending: Ending, left: u64, size: Size, turn: Turn) {
-  require left != 0 and is_partly_added(before, turns, ending, left, size)
+proof fn adds_on(
+  before: [Turn],
+  turns: [Turn],
+  ending: Ending,
+  left: u64,
+  count: Int,
+  size: Size,
+  turn: Turn,
+) {
+  require is_partly_added(before, turns, ending, left, count, size)
   require every k in size..lane_count { not has_bit(ending.lanes, k) }
-  require turn.lane == left.trailing_zeros() < lane_count
+  require turn.lane == left.trailing_zeros() % lane_count
   require turn.common == ending.common[turn.lane] and turn.next_start == ending.next_start
-  claim is_partly_added(before, turns + [turn], ending, masks.clear_first_set_bit(left), size)
+  claim is_partly_added(
+    before,
+    if count > 0 { turns + [turn] } else { turns },
+    ending,
+    masks.clear_first_set_bit(left),
+    max(count - 1, 0),
+    size,
+  )
 
+  unfold is_partly_added(before, turns, ending, left, count, size)
   clears_one_bit(left)
   prove (turns + [turn])[..turns.size] == turns
 }
 
-proof fn all_are_added(before: [Turn], turns: [Turn], ending: Ending, size: Size) {
-  require is_partly_added(before, turns, ending, 0, size)
+proof fn all_are_added(before: [Turn], turns: [Turn], ending: Ending, left: u64, size: Size) {
+  require is_partly_added(before, turns, ending, left, 0, size)
+  claim every turn in turns { turn.lane < size }
   claim every lane in 0..lane_count {
     after_turns(turns, lane) == after_turns(before, lane).after(ending, lane)
   }
 
+  unfold is_partly_added(before, turns, ending, left, 0, size)
+  clears_one_bit(left)
   zero_has_no_bits()
 }
 
