@@ -96,7 +96,6 @@ pub simd fn Compressor.run(
   var common = [any_move; lane_count], turn_count: Size = 0
   var endings = [Ending { common, lanes: 0, next_start: 0 }; stretches_at_once]
   for chunk in 0..stretches.size.ceil_div(stretches_at_once) {
-    invariant turn_count <= @turns.size and every turn in @turns[..turn_count] { turn.lane < size }
     invariant every lane in 0..size {
       choices = choices_of(best, stretches, first_lane + lane)
       done = min(chunk * stretches_at_once, stretches.size)
@@ -157,10 +156,8 @@ inline fn find_endings(
   }
 
   used = u64.max_value() >> (lane_count - size)
-  prove every k in 0..lane_count { has_bit(used, k) == (k < size) }
   var count: Size = 0
   for i in first..min(first + stretches_at_once, stretches.size) {
-    invariant count <= i - first and keep_to_lanes(endings[..count], size)
     invariant every lane in 0..size {
       is_read(
         stretches,
@@ -173,44 +170,13 @@ inline fn find_endings(
       )
     }
 
-    spec (before, earlier) = (common, endings[..count])
     stretch = stretches[i]
     here = best.items[stretch.row * best.stride + first_lane..][..lane_count]
     lanes = masks.bitmask_x64(k => common[k] & here[k] == 0) & used
-    prove every k in 0..lane_count { has_bit(lanes, k) == (k < size and common[k] & here[k] == 0) }
     endings[count] = Ending { common, lanes, next_start: stretch.start }
-    spec ending = endings[count]
     count += Int(lanes != 0)
-    prove endings[..count] == if lanes == 0 { earlier } else { earlier + [ending] }
     for k in 0..lane_count {
-      invariant every j in 0..lane_count {
-        common[j]
-          == if j >= k {
-            before[j]
-          } else if before[j] & here[j] == 0 {
-            here[j]
-          } else {
-            before[j] & here[j]
-          }
-      }
-
       common[k] = if common[k] & here[k] == 0 { here[k] } else { common[k] & here[k] }
-    }
-
-    prove every lane in 0..size {
-      is_read(
-        stretches,
-        choices_of(best, stretches, first_lane + lane),
-        first,
-        i + 1,
-        common[lane],
-        endings[..count],
-        lane,
-      )
-    } by {
-      choices = choices_of(best, stretches, first_lane + lane)
-      prove choices[i] == here[lane]
-      reads_on(stretches, choices, first, i, earlier, ending, lane)
     }
   }
 
@@ -228,20 +194,9 @@ inline fn add_turns(edit turns: List<Turn>, count: Size, endings: [Ending], size
   }
 
   turns.grow_to(count + (endings.size + 1) * lane_count, Turn { lane: 0, common: 0, next_start: 0 })
-  prove turns[..count] == (old turns)[..count]
   var end = count
-  for i, ending in endings {
-    invariant end <= turns.size and every turn in turns[..end] { turn.lane < size }
-    invariant every lane in 0..lane_count {
-      after_turns(turns[..end], lane)
-        == after_endings(after_turns((old turns)[..count], lane), endings[..i], lane)
-    }
+  for ending in endings { end = add_ending(edit turns, end, ending, size) }
 
-    end = add_ending(edit turns, end, ending, size)
-    prove endings[..i + 1][..i] == endings[..i]
-  }
-
-  prove endings[..endings.size] == endings
   end
 }
 
@@ -258,14 +213,12 @@ inline fn add_ending(edit turns: [Turn], count: Size, ending: Ending, size: Size
 
   var lanes = ending.lanes, at = count
   end = count + lanes.count_ones()
-  proof none_are_added(before, ending, size)
   while at < end {
-    invariant at <= turns.size
-    invariant is_partly_added(before, turns[..min(at, end)], ending, lanes, max(end - at, 0), size)
-
     for i in 0..8 {
       // Importers redo this proof, and it's much slower without this.
       invariant at + i <= turns.size
+
+      // The lanes that have been cleared are those that have their turns.
       invariant is_partly_added(
         before,
         turns[..min(at + i, end)],
@@ -280,7 +233,6 @@ inline fn add_ending(edit turns: [Turn], count: Size, ending: Ending, size: Size
       turn = Turn { lane: u8(lane), common: ending.common[lane], next_start: ending.next_start }
       turns[at + i] = turn
       lanes = masks.clear_first_set_bit(lanes)
-      prove turns[..min(at + i + 1, end)] == if at + i < end { added + [turn] } else { added }
       proof adds_on(before, added, ending, left, max(end - at - i, 0), size, turn)
     }
 
@@ -312,10 +264,8 @@ inline fn gather(
     invariant every lane in 0..size { sizes[lane] == 1 + after_turns(turns[..i], lane).runs.size }
 
     sizes[turn.lane] += 1
-    prove turns[..i + 1][..i] == turns[..i]
   }
 
-  prove turns[..turns.size] == turns
   var next = [0; 256], starts = [u32(0); 256], end: Size = 0
   bounds[0] = 0
   for lane in 0..size {
@@ -339,12 +289,7 @@ inline fn gather(
       is_gathered(all, bounds[lane], next[lane], starts[lane], after_turns(turns[..i], lane))
     }
 
-    prove turns[..i + 1][..i] == turns[..i]
     proof later_turns_add_runs(turns, i + 1, turn.lane)
-    prove bounds[turn.lane] <= next[turn.lane] < bounds[turn.lane + 1]
-    prove every lane in 0..size { next[lane] < bounds[lane + 1] } by {
-      later_turns_add_runs(turns, i, lane)
-    }
 
     all[next[turn.lane]] = run_of(starts[turn.lane], turn.common)
     next[turn.lane] += 1

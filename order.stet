@@ -52,7 +52,6 @@ pub fn Order.of(grid: Grid) -> Order {
   var places = List.filled(grid.costs.size, Place { region: no_region, rank: 0 })
   var regions = List<List<u32>>(), waiting = Waiting.new()
   for tile, cost in grid.costs {
-    invariant regions.size <= tile and places.size == grid.costs.size and waiting.is_empty()
     invariant every other, place in places {
       if grid.costs[other] == wall {
         place.region == no_region
@@ -61,9 +60,8 @@ pub fn Order.of(grid: Grid) -> Order {
       }
     }
 
-    invariant is_listed(places, regions)
-    invariant is_closed(grid, places)
-    invariant is_joined(grid, regions)
+    // The regions so far agree with `places`, no step leaves one, and each is all of a piece.
+    invariant is_listed(places, regions) and is_closed(grid, places) and is_joined(grid, regions)
 
     if cost != wall and places[tile].region == no_region {
       spec (places_before, regions_before) = (places, regions)

@@ -48,8 +48,10 @@ pub inline fn last_at_most(items: [u16], handle: Size, page: Size, key: u16) -> 
   var first = handle + start - 1, rest: Size = next_start - start
   while rest >= last_choices {
     invariant before <= first and first + rest < end
-    invariant first == before or items[first] <= key
-    invariant every i in first + rest + 1..end { items[i] > key }
+
+    // Neither end of that range has passed the answer.
+    invariant (first == before or items[first] <= key)
+      and every i in first + rest + 1..end { items[i] > key }
 
     half = (rest + 1) >> 1
     first = if items[first + half] <= key { first + half } else { first }
@@ -63,7 +65,6 @@ pub inline fn last_at_most(items: [u16], handle: Size, page: Size, key: u16) -> 
   spec var left = rest
   for level, half in halves[rest] {
     invariant left == rest >> level and 0 <= at and at + left <= rest
-    invariant first + at == before or window[at] <= key
     invariant every i in first + at + left + 1..end { items[i] > key }
 
     prove half == (left + 1) / 2 by { cases level }

@@ -135,10 +135,7 @@ pub fn Shelf.of(shapes: [Shape], read: pure fn(Size, edit [Run])) -> (Shelf, Lis
     bounds = job_bounds(starts)
     paged = Paged { items: try page_all(shapes, starts, bounds, longest, read), run_count }
     prove every i, shape in shapes { Shelf.paged(paged).holds(starts[i], shape) } by {
-      job = i / rows_per_job
       job_has_row(paged.items, starts, bounds, i)
-      unfold is_paged_job(paged.items[bounds[job]..bounds[job + 1]], shapes, starts, job)
-      prove is_paged_row(piece(paged.items[bounds[job]..bounds[job + 1]], starts, job, i), shape)
       prove starts[i] <= starts[i + 1] <= starts[shapes.size]
       paged_row_is_held(paged, starts[i], starts[i + 1], shape)
     }
@@ -212,7 +209,6 @@ fn page_rows(
     edit paged = part[starts[row] - starts[first]..starts[row + 1] - starts[first]]
     divide(whole, edit paged)
     proof unpaging_undoes_paging(paged, whole)
-    prove is_paged_row(paged, shapes[row])
     proof earlier_pieces_stay(before, part, starts, job, row)
   }
 
@@ -256,8 +252,6 @@ fn copy_rows(
 
   first = job * rows_per_job
   for row in first..min(first + rows_per_job, shapes.size) {
-    invariant every i in first..row { shapes[i].suits(piece(part, starts, job, i)) }
-
     spec before = part
     edit whole = part[starts[row] - starts[first]..starts[row + 1] - starts[first]]
     read(row, edit whole)
@@ -274,11 +268,7 @@ fn running_totals(shapes: [Shape], size_of: pure fn(Shape) -> Size) -> List<Size
   claim every i, shape in shapes { result[i + 1] == result[i] + size_of(shape) }
 
   var starts = List<Size>.filled(shapes.size + 1, 0)
-  for i, shape in shapes {
-    invariant starts[..i + 1].is_sorted()
-
-    starts[i + 1] = starts[i] + size_of(shape)
-  }
+  for i, shape in shapes { starts[i + 1] = starts[i] + size_of(shape) }
 
   starts
 }
@@ -319,9 +309,6 @@ simd fn divide(row: [Run], edit paged: [u16]) {
     spec firsts = header
     for page in reverse 1..header.size {
       invariant every earlier in 0..page - 1 { header[earlier] == firsts[earlier] }
-      invariant every later in page - 1..header_size {
-        is_page_start(row, later, header[later] - header_size)
-      }
 
       header[page - 1] = min(header[page - 1], header[page])
     }
@@ -407,6 +394,7 @@ pub simd fn Shelf.read(self, handle: Size, edit out: [Run]) {
           prove is_page_start(wanted, own + 1, header[own + 1] - header.size)
         }
 
+        proof if is_asked_well { halves_make_run(wanted[i], high, low) }
         out[i] = high | low
       }
     }

@@ -139,11 +139,9 @@ proof fn moves_cost_that(paths: Table, costs: [Int], from: Cell, goal: Cell) {
   claim leads(paths.grid, cells, from, goal) and paths.follows_moves(cells, goal)
   claim cost_of_walk(paths.grid, cells) == cost_from(paths, costs, from)
 
-  unfold is_settled(paths, costs, from, goal)
   if paths.next_step(from, goal) is :move(direction) {
     next = Cell { x: from.x + direction.dx, y: from.y + direction.dy }
     step_keeps_reach(paths, from, next, goal)
-    unfold is_settled(paths, costs, next, goal)
     moves_cost_that(paths, costs, next, goal)
     first_step_adds_its_cost(paths, from, walk_of(paths, costs, next, goal))
   }
@@ -153,9 +151,7 @@ proof fn step_keeps_reach(paths: Table, from: Cell, next: Cell, goal: Cell) {
   require is_reachable(paths.grid, from, goal) and is_step(paths.grid, from, next)
   claim is_reachable(paths.grid, next, goal)
 
-  walks.reaches_itself(paths.grid, from)
   walks.reaches_further(paths.grid, from, from, next)
-  walks.reaches_by_way_of(paths.grid, from, next, goal)
 }
 
 proof fn first_step_adds_its_cost(paths: Table, first: Cell, rest: [Cell]) {
@@ -163,8 +159,6 @@ proof fn first_step_adds_its_cost(paths: Table, first: Cell, rest: [Cell]) {
   decreases rest.size
   claim cost_of_walk(paths.grid, [first] + rest)
     == cost_of_step(paths.grid, first, rest[0]) + cost_of_walk(paths.grid, rest)
-
-  prove ([first] + rest)[..rest.size] == [first] + rest[..rest.size - 1]
 
   if rest.size > 1 {
     first_step_adds_its_cost(paths, first, rest[..rest.size - 1])
@@ -177,15 +171,11 @@ proof fn no_walk_is_cheaper(paths: Table, costs: [Int], cells: [Cell], from: Cel
   decreases cells.size
   claim cost_from(paths, costs, from) <= cost_of_walk(paths.grid, cells)
 
-  walks.reached_by(paths.grid, Walk { cells }, from, goal)
-  unfold is_settled(paths, costs, from, goal)
   if cells.size > 1 {
     next = cells[1]
     no_walk_is_cheaper(paths, costs, cells[1..], next, goal)
     step_keeps_reach(paths, from, next, goal)
-    unfold is_settled(paths, costs, next, goal)
     first_step_adds_its_cost(paths, from, cells[1..])
-    prove [from] + cells[1..] == cells
     prove any direction in Direction.all {
       next.x == from.x + direction.dx and next.y == from.y + direction.dy
     }

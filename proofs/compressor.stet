@@ -40,7 +40,6 @@ proof fn greedy_row_is_shortest(stretches: [Stretch], choices: [MoveSet]) {
   claim is_shortest(greedy_row(stretches, choices), stretches, choices)
 
   draft_serves(stretches, choices, choices.size, first_move(common_after(choices, choices.size)))
-  prove choices[..choices.size] == choices
   prove every other: List<Run> {
     if serves(other, stretches, choices) { greedy_row(stretches, choices).size <= other.size }
   } by {
@@ -76,12 +75,10 @@ proof fn draft_serves(stretches: [Stretch], choices: [MoveSet], count: Int, move
 
   if count > 0 {
     common = common_after(choices, count - 1)
-    common_moves(common, choices[count - 1], move)
     if common & choices[count - 1] == 0 {
       draft_serves(stretches, choices, count - 1, first_move(common))
       if has_move(choices[count - 1], move) {
         before = draft_after(stretches, choices, count - 1).row(Int(first_move(common)))
-        prove count > 1
         new_run_serves(stretches, choices, count, before, draft.row(Int(move)))
       }
     } else {
@@ -142,12 +139,8 @@ proof fn draft_stays_ahead(stretches: [Stretch], choices: [MoveSet], count: Int,
   }
 
   prove is_in_stretch(stretches, count - 1, stretches[count - 1].start)
-  prove has_move(choices[count - 1], direction_of(other[at]))
   common_moves(common_after(choices, count - 1), choices[count - 1], direction_of(other[at]))
-  if count > 1 {
-    draft_stays_ahead(stretches, choices, count - 1, other)
-    prove run_at(other, stretches[count - 2].start) <= at
-  }
+  if count > 1 { draft_stays_ahead(stretches, choices, count - 1, other) }
 }
 
 // The rest shows that the vector code makes that row in each lane.
@@ -189,32 +182,6 @@ spec fn is_read(
       == draft_after(stretches, choices, end)
 }
 
-proof fn reads_on(
-  stretches: [Stretch],
-  choices: [MoveSet],
-  first: Int,
-  i: Int,
-  endings: [Ending],
-  ending: Ending,
-  lane: Int,
-) {
-  require 0 <= i < stretches.size == choices.size and 0 <= lane < lane_count
-  require is_read(stretches, choices, first, i, ending.common[lane], endings, lane)
-  require ending.next_start == stretches[i].start
-  require has_bit(ending.lanes, lane) == (ending.common[lane] & choices[i] == 0)
-  claim is_read(
-    stretches,
-    choices,
-    first,
-    i + 1,
-    common_after(choices, i + 1),
-    if ending.lanes == 0 { endings } else { endings + [ending] },
-    lane,
-  )
-
-  prove (endings + [ending])[..endings.size] == endings
-}
-
 // Whether `turns` is `before`, and then a turn for each of an ending's lanes that isn't `left`.
 // `count` lanes are left.
 spec fn is_partly_added(
@@ -234,11 +201,6 @@ spec fn is_partly_added(
         and after_turns(turns, lane)
           == if has_bit(left, lane) { draft } else { draft.after(ending, lane) }
     }
-}
-
-proof fn none_are_added(before: [Turn], ending: Ending, size: Size) {
-  require every turn in before { turn.lane < size }
-  claim is_partly_added(before, before, ending, ending.lanes, ending.lanes.count_ones(), size)
 }
 
 proof fn clears_one_bit(lanes: u64) {
@@ -286,9 +248,7 @@ proof fn all_are_added(before: [Turn], turns: [Turn], ending: Ending, left: u64,
     after_turns(turns, lane) == after_turns(before, lane).after(ending, lane)
   }
 
-  unfold is_partly_added(before, turns, ending, left, 0, size)
   clears_one_bit(left)
-  zero_has_no_bits()
 }
 
 // Whether a draft's runs are in all[from..to].
@@ -305,8 +265,5 @@ proof fn later_turns_add_runs(turns: [Turn], count: Int, lane: Int) {
   decreases turns.size - count
   claim after_turns(turns[..count], lane).runs.size <= after_turns(turns, lane).runs.size
 
-  if count < turns.size {
-    prove turns[..count + 1][..count] == turns[..count]
-    later_turns_add_runs(turns, count + 1, lane)
-  }
+  if count < turns.size { later_turns_add_runs(turns, count + 1, lane) }
 }

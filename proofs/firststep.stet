@@ -68,8 +68,6 @@ proof fn held_row_steers(
   }
 
   claim steers_in(grid, order, shelf, tile, handle)
-
-  unfold shape.suits(shelf.row(handle))
 }
 
 proof fn is_in_flattened(regions: [List<u32>], region: Int, rank: Int) {
@@ -86,10 +84,6 @@ proof fn seats_keep_the_order(grid: Grid, order: Order, seats: [Seat], shelf: Sh
   claim tells_reach(grid, seats)
   claim every tile, seat in seats {
     seat.region == no_region or steers(grid, seats, shelf, tile, seat.row)
-  }
-
-  prove every cell: Cell {
-    seated_region(grid, seats, cell) == orders.region_at(grid, order.places, cell)
   }
 }
 
@@ -126,7 +120,5 @@ proof fn walks_on(
     )
   claim paths.can_reach(next, goal)
 
-  walks.reaches_itself(grid, at)
   walks.reaches_further(grid, at, at, next)
-  prove (cells + [next])[..cells.size] == cells
 }

@@ -140,8 +140,9 @@ proof fn step_stays_in_region(grid: Grid, places: [Place], from: Cell, to: Cell)
     (from.y * grid.width + from.x, from.y * grid.width + to.x, to.y * grid.width + to.x)
   prove grid.cell_at(a) == from and grid.cell_at(b) == to
   prove grid.cell_at(corner) == Cell { x: to.x, y: from.y }
-  prove a == corner or is_beside(grid, a, corner)
-  prove corner == b or is_beside(grid, corner, b)
+
+  // These are those two.
+  prove (a == corner or is_beside(grid, a, corner)) and (corner == b or is_beside(grid, corner, b))
 }
 
 proof fn walk_stays_in_region(grid: Grid, places: [Place], cells: [Cell], from: Cell, goal: Cell) {
@@ -178,10 +179,7 @@ proof fn regions_tell_reach(grid: Grid, order: Order) {
     }
 
     if region != no_region and region == region_at(grid, order.places, goal) {
-      (a, b) = (from.y * grid.width + from.x, goal.y * grid.width + goal.x)
       hub = order.regions[region][0]
-      prove grid.cell_at(a) == from and grid.cell_at(b) == goal
-      prove tile_reaches(grid, hub, a) and tile_reaches(grid, hub, b)
       walks.reaches_by_way_of(grid, grid.cell_at(hub), from, goal)
     }
   }

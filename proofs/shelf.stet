@@ -7,13 +7,15 @@ proof fn unpaging_undoes_paging(paged: [u16], row: [Run]) {
   claim unpaged(paged) == row
 }
 
+proof fn halves_make_run(run: Run, high: u32, low: u16) {
+  require high == run / 0x1_0000 * 0x1_0000 and low == run % 0x1_0000
+  claim high | u32(low) == run
+}
+
 proof fn paged_row_is_held(paged: Paged, start: Size, end: Size, shape: Shape) {
   require start <= end and end + window_size <= paged.items.size
   require is_paged_row(paged.items[start..end], shape)
   claim Shelf.paged(paged).holds(start, shape)
-
-  unfold is_paged_row(paged.items[start..end], shape)
-  prove paged.items_of(start) == paged.items[start..end]
 }
 
 spec fn is_paged_job(part: [u16], shapes: [Shape], starts: [Size], job: Size) -> Bool {

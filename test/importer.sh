@@ -1,5 +1,5 @@
 #!/bin/sh
-# A program that imports the package isn't told that a step could panic, and can prove that it won't.
+# A program that imports the package isn't told that a step could panic, and can prove it won't.
 set -e
 package=$PWD
 game=$(mktemp -d)
