@@ -4,7 +4,8 @@ that a game server can steer characters without searching. Build a table once fo
 each step is one binary search in a short packed row.
 
 ## Using it
-Add this folder to your project with `stet add DIR games/firststep`.
+Add this folder to your project with `stet add DIR games/firststep`. That proves again the claims
+that a step relies on, which can take a minute the first time.
 
 ```stet
 import games/firststep { Cell, Grid, Table }
@@ -66,7 +67,7 @@ forged table could lead in circles, which makes `route` panic.
   **rows.stet** shares all of that work among the cores.
 - **runs.stet** packs a run into 32 bits. **shelf.stet** keeps only the low 16, and divides each row into
   pages by the rest, unless the rows are too short for that to save memory. A step's binary search
-  starts from its destination's page.
+  (**search.stet**) starts from its destination's page.
 
 ## Speed and size
 These are eight-way maps, on four cores of an AMD EPYC with AVX-512. The steps are those of 10,000
@@ -93,24 +94,43 @@ run `tmp/bench 256 eight_way`. bench/zones.stet is a whole server's load: it bui
 nine tables, and takes 180 million steps and 180,000 routes in them. That takes about 6 s and 240 MB.
 
 ## What's proved
-- A step that the map allows touches no wall, even at a corner, stays on the map and is never free.
-  That the stored moves are such steps is only tested, and checked when a table is loaded.
-- `next_step` says `:unreachable` exactly when `can_reach` is false, and `:arrived` exactly when a
-  character is on a goal that it can reach. That `can_reach` is right is only tested.
-- A run that's packed into 32 bits keeps its start and its move, and the search of an ascending row of
-  those returns the move of the run that covers the destination. Most tables have paged rows
-  instead, whose packing and search are only tested.
-- `next_step` always ends, and never allocates.
+The claims are in terms of walks.stet, which says what a step and a walk are and what they cost. You can
+import it for claims of your own. The longer proofs are in proofs/.
+
+These hold for every table, whether it was built or loaded, even from forged bytes:
+- **Reach.** `can_reach` is true exactly when some walk leads from the start to the goal. `next_step`
+  says `:unreachable` and `route` returns none exactly when it's false, and `next_step` says `:arrived`
+  exactly when a character is on a goal that it can reach.
+- **Moves.** No move leads into a wall, across a wall's corner or off the map, and each row ascends from
+  its first destination. Those two hold because every row is checked as a table is made. The check is
+  proved to be exact, and no table can skip it. A build that failed it would panic, and a load fails.
+- **Routes.** A route is a walk from the start to the goal that takes `next_step`'s move at each cell,
+  and its cost is the sum of its steps'. `route` always ends, though it panics if the moves go in circles.
+- **Steps.** `next_step` never panics, never allocates, and makes at most 80 passes of loops on any map.
+  In both layouts, the search of a row returns the move of the run that covers the destination.
+
+These are about parts of the package:
+- `step_cost` allows exactly the steps that the rules do, at their costs.
+- Packing a run or paging a row loses nothing, and a row is read back as it's stored.
+- Given each destination's best moves, the compressor gives it one of them, and no row that does so has
+  fewer runs. Finding the best moves is only tested.
+- A region's costs get lanes that hold twice the build's bound on its dearest route. That the bound is
+  right is only tested.
+- If a table passes bench/audit.stet for a goal, its moves lead there at the lowest cost from every cell
+  that can reach it. Only tests run that audit.
 
 ## What's only tested
-- Following the stored moves reaches the goal at the lowest cost, a goal is called unreachable exactly
-  when it is, and each row has the fewest runs possible. An independent model checks all of that for
-  every pair of cells, on all 3 × 3 maps of walls and floors, and on random maps of up to 10 × 10.
+**That the stored moves reach the goal, at the lowest cost,** isn't proved, since the code that finds the
+best moves isn't (graph.stet's nodes, parts, atlas, matrix, outlook, patterns and moves.stet). Nor is it
+proved that each row then gets to its own tile, so "fewest runs" is only tested for a whole table.
+- An independent model checks the cost and the number of runs for every pair of cells, on all 3 × 3 maps
+  of walls and floors, and on random maps of up to 400 tiles. It checks sampled rows in full on maps of
+  100 × 100, which take several jobs and pages, and in a corridor of 45,000 tiles, whose rows aren't paged.
+- On 19 maps of up to 512 × 512, 24 goals each pass the audit, and sampled routes cost what a plain search
+  says, with several threads building and reading. The saved bytes have the first version's checksum.
 - A build gives the same rows as a plain search, on random maps of 16 × 16, and on corridors whose costs
-  are near the limits of 16-bit lanes. The order of destinations and `route` match plain versions too.
-- A paged row gives back its runs, and its search finds the move that a scan does.
-- On maps of up to 512 × 512, sampled routes cost what a plain search says, with several threads
-  building and reading, and the saved bytes have the checksum that the first version's did.
-- A saved table loads unchanged, and a damaged one is refused.
+  are near the limits of 16-bit lanes. Rows are also right where 16 or 32 bits are just too few. The order
+  of destinations matches a plain version too.
+- A build doesn't panic, a saved table loads unchanged, and a damaged one is refused.
 
-Indexes and sums that aren't proved safe are checked at run time.
+Outside `next_step` and `can_reach`, indexes and sums that aren't proved safe are checked at run time.
