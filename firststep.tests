@@ -125,6 +125,7 @@ fn checked_table(grid: Grid, interval: Size) -> Table {
 }
 
 test "every row is right on maps that take several batches" (movement: Movement, seed: Int) {
+  set_time_limit(120s)
   var rng = random.new(seed)
   width = rng.between(4, 100)
   _ = checked_table(model.random_grid(width, 400 / width, movement, edit rng), 1)

@@ -35,3 +35,13 @@ test "rows with the same hash are still told apart" {
   patterns.add_all(rows.items, rows.stride, edit numbers)
   expect numbers == [0, 1, 0]
 }
+
+test "a difference in any one lane tells rows apart, whichever block it's in" {
+  var rows = Matrix<u32>.new(2, 70), patterns = Patterns<u32>.new(0, 70, 0), numbers = [u32(0); 2]
+  rows.items.fill(5)
+
+  // The hash doesn't see this.
+  rows.at(1, each(0..70)) += 1 << 16
+  patterns.add_all(rows.items, rows.stride, edit numbers)
+  expect numbers == [0, 1]
+}
