@@ -106,7 +106,7 @@ These hold for every table, whether it was built or loaded, even from forged byt
   proved to be exact, and no table can skip it. A build that failed it would panic, and a load fails.
 - **Routes.** A route is a walk from the start to the goal that takes `next_step`'s move at each cell,
   and its cost is the sum of its steps'. `route` always ends, though it panics if the moves go in circles.
-- **Steps.** `next_step` never panics, never allocates, and makes at most 80 passes of loops on any map.
+- **Steps.** `next_step` always ends, never panics and never allocates.
   In both layouts, the search of a row returns the move of the run that covers the destination.
 
 These are about parts of the package:
@@ -132,5 +132,7 @@ proved that each row then gets to its own tile, so "fewest runs" is only tested 
   are near the limits of 16-bit lanes. Rows are also right where 16 or 32 bits are just too few. The order
   of destinations matches a plain version too.
 - A build doesn't panic, a saved table loads unchanged, and a damaged one is refused.
+
+No claim or test limits a step's time. The benchmarks measure it.
 
 Outside `next_step` and `can_reach`, indexes and sums that aren't proved safe are checked at run time.

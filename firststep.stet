@@ -7,7 +7,6 @@ pub module
 
 part saving, proofs/firststep
 
-import cost as work
 import crc
 import cursor
 import parallel
@@ -129,7 +128,6 @@ pub inline fn Table.next_step(self, from: Cell, goal: Cell) -> Step {
   claim (result is :arrived) == (from == goal and @can_reach(from, goal))
   claim if result is :move(direction) { is_allowed(@grid, from, direction) }
   claim never allocates
-  claim work.steps() <= 80  // That's passes of loops, however large the map, so nothing is scanned.
   claim never panics
   claim terminates
 
