@@ -5,7 +5,7 @@ each step is one binary search in a short packed row.
 
 ## Using it
 Add this folder to your project with `stet add DIR games/firststep`. That proves again the claims
-that a step relies on, which can take a minute the first time.
+that a step relies on, which can take a minute or two the first time.
 
 ```stet
 import games/firststep { Cell, Grid, Table }
@@ -132,6 +132,7 @@ proved that each row then gets to its own tile, so "fewest runs" is only tested 
   are near the limits of 16-bit lanes. Rows are also right where 16 or 32 bits are just too few. The order
   of destinations matches a plain version too.
 - A build doesn't panic, a saved table loads unchanged, and a damaged one is refused.
+- A program that imports the package isn't warned that `next_step` could panic (slow/importer.sh).
 
 No claim or test limits a step's time. The benchmarks measure it.
 
