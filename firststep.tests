@@ -46,6 +46,14 @@ test "a route may cross every tile" {
   expect table_of("....", :four_way).route(at(0, 0), at(3, 0))?.cost == 30
 }
 
+// `route`'s claims would let it give up on a long way, by panicking.
+test "a route may be long, and turn all the way" {
+  set_time_limit(120s)
+  paths = table_of("...\n##.\n...\n.##\n".repeat(1250), :eight_way)
+  route = paths.route(at(0, 0), at(0, 4999))
+  expect route?.cells.size == 9999 and route?.cost == 99_990
+}
+
 // Follows the stored moves by the model's rules, and returns what they cost.
 fn walked_cost(paths: Table, from: Size, goal: Size) -> Int {
   var tile = from, total = 0
