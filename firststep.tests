@@ -209,6 +209,13 @@ test "the saved format, worked by hand" {
   expect Table.from_bytes(bytes).next_step(at(1, 0), at(1, 1)) == :move(:south)
 }
 
+test "a table loads unchanged when a side of its map takes more than 16 bits" {
+  (width, height) = each((0x1_0002, 1), (1, 0x1_0002))
+  costs = List.filled_by(width * height, tile => u8(Int(tile >= 0xfffe)))
+  paths = Table.build(Grid.new(width, height, costs, :four_way))
+  expect Table.from_bytes(paths.to_bytes()) == paths
+}
+
 // If this fails, tables that were saved before would steer wrongly, so raise `format_version`.
 test "the order of destinations is the one that saved tables assume" {
   grid = Grid.parse(".....#\n.##...\n...#..\n#....#\n..#...", :eight_way)
