@@ -37,3 +37,19 @@ test "each end gets its cheapest route through the stops" (
     }
   }
 }
+
+// A route inside one part can cost far more than any cheapest route, so it needn't fit its lanes.
+fn expect_sums_to_stop<T: Cost>() {
+  (most, two) = (T.no_route(), T.of_int(2))
+  nearly = most.minus(T.of_int(1))
+  for leg in [two, nearly, most] {
+    expect nearly.plus(leg).widened() == most.widened()
+    expect leg.plus(nearly).widened() == most.widened()
+  }
+}
+
+test "a sum that's too dear for its lanes is no route, at every width" {
+  expect_sums_to_stop<u16>()
+  expect_sums_to_stop<u32>()
+  expect_sums_to_stop<u64>()
+}
