@@ -7,7 +7,11 @@ SPEC.md leaves these open. Each has the answer that the package gives today.
   of the tile that it enters, and a diagonal one 14 times. Whole numbers keep ties exact.
 - **May a diagonal step cut a corner?** No. Both tiles that it passes between have to be open.
 - **May a run wrap around from a row's end to its start?** No. A run is one unbroken stretch of the
-  order, and "fewest" is among such rows. Wrapping could save at most one run in a row.
+  order, and "fewest" is among such rows. Wrapping could save at most one run in a row. That's
+  at least 18% of the runs in the benchmark's 256 × 256 maze, and at least 0.6% in its caves.
+- **May a table come from someone who isn't trusted?** No. A load checks that each move is allowed, but
+  not that it's the best, so a forged table can give dearer routes or lead in circles. To refuse those,
+  a load would have to build the table again and compare, which saving is there to avoid.
 
 ## Rules that must always hold
 1. A character that follows the stored moves reaches its goal, at the lowest possible cost.

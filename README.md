@@ -50,8 +50,10 @@ demo/main.stet has a longer example. Build it with `stet build demo/main.stet -o
 
 Movement is `:four_way` or `:eight_way`. A straight step costs 10 times the tile that it enters, and
 a diagonal one 14 times. A diagonal step can't cut a wall's corner. A table never changes, so any
-number of threads can read it. Only load tables that you built: a checksum catches damage, but a
-forged table could lead in circles, which makes `route` panic.
+number of threads can read it.
+
+Only load tables that you built. A checksum catches damage, but a forged table could give dearer routes
+with no warning, or lead in circles. Then `route` panics, and a loop like the one above never ends.
 
 ## How it works
 - **order.stet** splits the map into connected regions, and orders each along a Hilbert curve that
@@ -87,7 +89,9 @@ whatever else the machine is doing.
 
 In memory, long rows take a little over half of what they do when saved, and a table also takes 13
 bytes for each tile. A build's time grows a little more slowly than the square of a region's tiles, and
-walls make it faster. The last three above peaked at 0.2, 0.7 and 1.5 GB.
+walls make it faster. The last three above peaked at 0.2, 0.7 and 1.5 GB. Costs that differ from each tile
+to the next make it about four times slower than on open ground. Use `stet build` for real maps, since
+`stet run` doesn't optimize, and can take 70 times as long.
 
 To measure your own machine, build the benchmark with `stet build bench/main.stet -o tmp/bench`, and
 run `tmp/bench 256 eight_way`. bench/zones.stet is a whole server's load: it builds, saves and loads
@@ -105,13 +109,15 @@ These hold for every table, whether it was built or loaded, even from forged byt
   its first destination. Those two hold because every row is checked as a table is made. The check is
   proved to be exact, and no table can skip it. A build that failed it would panic, and a load fails.
 - **Routes.** A route is a walk from the start to the goal that takes `next_step`'s move at each cell,
-  and its cost is the sum of its steps'. `route` always ends, though it panics if the moves go in circles.
-- **Steps.** `next_step` always ends, never panics and never allocates.
-  In both layouts, the search of a row returns the move of the run that covers the destination.
+  and its cost is the sum of its steps'. `route` always ends, but it isn't proved not to panic.
+- **Steps.** `next_step` always ends and never panics. The compiler checks that it never allocates, but
+  only in this package's own build, and not in yours.
 
 These are about parts of the package:
 - `step_cost` allows exactly the steps that the rules do, at their costs.
 - Packing a run or paging a row loses nothing, and a row is read back as it's stored.
+- In both layouts, the search of a row returns the move of the run that covers the destination that it's
+  given. That `next_step` gives it the goal is only tested.
 - Given each destination's best moves, the compressor gives it one of them, and no row that does so has
   fewer runs. Finding the best moves is only tested.
 - A region's costs get lanes that hold twice the build's bound on its dearest route. That the bound is
@@ -131,7 +137,8 @@ proved that each row then gets to its own tile, so "fewest runs" is only tested 
 - A build gives the same rows as a plain search, on random maps of 16 × 16, and on corridors whose costs
   are near the limits of 16-bit lanes. Rows are also right where 16 or 32 bits are just too few. The order
   of destinations matches a plain version too.
-- A build doesn't panic, a saved table loads unchanged, and a damaged one is refused.
+- A build doesn't panic, and nor does `route` on a table that was built, even for 10,000 winding steps.
+- `Grid.parse` reads a picture rightly, a saved table loads unchanged, and a damaged one is refused.
 - A program that imports the package isn't warned that `next_step` could panic (slow/importer.sh).
 
 No claim or test limits a step's time. The benchmarks measure it.
