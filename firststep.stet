@@ -19,9 +19,12 @@ import ./shelf { Shape, Shelf }
 import ./walks { is_allowed, is_reachable }
 
 pub type BadGrid = grids.BadGrid
+pub type BadLink = grids.BadLink
 pub type Cell = grids.Cell
 pub type Direction = grids.Direction
 pub type Grid = grids.Grid
+pub type Link = grids.Link
+pub type LinkFault = grids.LinkFault
 pub type Movement = grids.Movement
 
 pub type Step = move(Direction) | arrived | unreachable

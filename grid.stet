@@ -5,6 +5,12 @@ import ./walks
 // A destination's number has to fit in the 29 bits that a packed run has for it.
 pub const max_tiles = 1 << 29
 
+// The row of a link's start has a ninth move, which leaves 28.
+pub const max_linked_tiles = 1 << 28
+
+pub const max_links = 1000
+pub const max_link_cost = 1_000_000
+
 // The cost of a tile that can't be entered.
 pub const wall: u8 = 0
 
@@ -33,7 +39,31 @@ pub table Movement | direction_count: Int {
   eight_way        | 8
 }
 
-pub type BadGrid = bad_size | wrong_tile_count | uneven_line(Int) | unknown_tile(Cell)
+// A way from one cell to another in one step, such as stairs, a drop or a teleporter. It only goes
+// that way. Its cost is all that the step costs, where a straight step onto plain floor is 10.
+pub data Link { start: Cell, end: Cell, cost: Int }
+
+pub table LinkFault | reason: Str {
+  start_off_map     | "starts off the map"
+  start_in_wall     | "starts in a wall"
+  end_off_map       | "ends off the map"
+  end_in_wall       | "ends in a wall"
+  ends_at_start     | "ends where it starts"
+  bad_cost          | "needs a cost from 1 to 1,000,000"
+  shared_start      | "starts where an earlier link does"
+}
+
+// `index` is the link's position in the list, from 0.
+pub data BadLink { index: Size, link: Link, fault: LinkFault }
+
+pub type BadGrid =
+  | bad_size
+  | wrong_tile_count
+  | uneven_line(Int)
+  | unknown_tile(Cell)
+  | bad_link(BadLink)
+  | too_many_links
+  | too_large_for_links
 
 BadGrid is Shown {
   fn text(self) -> Text {
@@ -42,30 +72,85 @@ BadGrid is Shown {
       :wrong_tile_count => "a map needs exactly one cost for each tile"
       :uneven_line(y) => "the line at y = {y} isn't as long as the first"
       :unknown_tile(cell) => "the tile at {cell} isn't '#', '.' or a digit from 1 to 9"
+      :bad_link(BadLink { index, link, fault }) => {
+        "the link at index {index}, from {link.start} to {link.end}, {fault.reason}"
+      }
+      :too_many_links => "a map can have at most {max_links} links"
+      :too_large_for_links => "a map with links can have at most {max_linked_tiles} tiles"
     }
   }
 }
 
 type Side = Int where 1 <= it <= max_tiles
 
+const no_link = u16.max_value()
+
 pub type Grid {
   pub readonly width: Side,
   pub readonly height: Side,
   pub readonly costs: List<u8>,
   pub readonly movement: Movement,
+
+  // These are in the order of their starts' tiles, however they were listed.
+  pub readonly links: List<Link> = [],
+
+  // For each tile, the position in `links` of the one that starts there. It's empty if none do.
+  link_numbers: List<u16> = [],
 } where costs.size == width * height and costs.size <= max_tiles
 
+Grid is Equal
+
 // Takes the cost of each tile, line by line from the top. A cost of 0 is a wall.
-pub fn Grid.new(width: Int, height: Int, take costs: List<u8>, movement: Movement) -> Grid
-    fails BadGrid {
+pub fn Grid.new(
+  width: Int,
+  height: Int,
+  take costs: List<u8>,
+  movement: Movement,
+  links: [Link] = [],
+) -> Grid fails BadGrid {
   if not (1 <= width <= max_tiles and 1 <= height <= max_tiles) { fail BadGrid.bad_size }
   if width * height > max_tiles { fail BadGrid.bad_size }
+  if links.size > 0 and width * height > max_linked_tiles { fail BadGrid.too_large_for_links }
   if costs.size != width * height { fail BadGrid.wrong_tile_count }
-  Grid { width, height, costs, movement }
+  grid = Grid { width, height, costs, movement }
+  if links.is_empty() { grid } else { grid.with_links(links) }
+}
+
+fn Grid.with_links(take self, links: [Link]) -> Grid fails BadGrid {
+  var link_numbers = List.filled(@costs.size, no_link)
+  for index, link in links {
+    if index == max_links { fail BadGrid.too_many_links }
+    if @fault_of(link) is some(fault) { fail BadGrid.bad_link(BadLink { index, link, fault }) }
+    tile = link.start.y * @width + link.start.x
+    if link_numbers[tile] != no_link {
+      fail BadGrid.bad_link(BadLink { index, link, fault: :shared_start })
+    }
+
+    link_numbers[tile] = u16(index)
+  }
+
+  var sorted = List<Link>()
+  for tile in 0..link_numbers.size {
+    if link_numbers[tile] == no_link { continue }
+    sorted.push(links[link_numbers[tile]])
+    link_numbers[tile] = u16(sorted.size - 1)
+  }
+
+  Grid { ..self, links: sorted, link_numbers }
+}
+
+// Returns what's wrong with a link, whatever the other links are.
+fn Grid.fault_of(self, link: Link) -> LinkFault? {
+  start = @tile_at(link.start) else return :start_off_map
+  if @costs[start] == wall { return :start_in_wall }
+  end = @tile_at(link.end) else return :end_off_map
+  if @costs[end] == wall { return :end_in_wall }
+  if start == end { return :ends_at_start }
+  if 1 <= link.cost <= max_link_cost { none } else { :bad_cost }
 }
 
 // Reads a picture in which '#' is a wall, '.' costs 1, and a digit from 1 to 9 costs that much.
-pub fn Grid.parse(picture: Str, movement: Movement) -> Grid fails BadGrid {
+pub fn Grid.parse(picture: Str, movement: Movement, links: [Link] = []) -> Grid fails BadGrid {
   lines = picture.lines()
   top = lines.first() else fail BadGrid.bad_size
   var costs = List<u8>()
@@ -77,7 +162,7 @@ pub fn Grid.parse(picture: Str, movement: Movement) -> Grid fails BadGrid {
     if line.size != top.size { fail BadGrid.uneven_line(y) }
   }
 
-  Grid.new(top.size, lines.size, costs, movement)
+  Grid.new(top.size, lines.size, costs, movement, links)
 }
 
 fn symbol_cost(symbol: u8) -> u8? {
@@ -105,6 +190,15 @@ pub fn Grid.cell_at(self, tile: Size) -> Cell {
 // Whether the cell is on the map, and isn't a wall.
 pub fn Grid.is_open(self, cell: Cell) -> Bool {
   @tile_at(cell) is some(tile) and @costs[tile] != wall
+}
+
+// Returns the link that starts at a cell, if there is one.
+pub fn Grid.link_at(self, cell: Cell) -> Link? { @links[try @link_number(try @tile_at(cell))] }
+
+// Returns the position in `links` of the one that starts at a tile.
+pub inline fn Grid.link_number(self, tile: Size) -> Size? {
+  number = try @link_numbers.get(tile)
+  if number == no_link { none } else { number }
 }
 
 // Returns the cost of one step, or none if the step isn't allowed.

@@ -43,3 +43,61 @@ test "walls, corners and edges block steps" {
   expect exits("...\n.#.\n...", :eight_way, middle) == []
   expect exits("..", :eight_way, Cell { x: each(-1, 2, Int.max_value()), y: 0 }) == []
 }
+
+// A link between two cells of the top line.
+fn link(start: Int, end: Int, cost: Int) -> Link {
+  Link { start: Cell { x: start, y: 0 }, end: Cell { x: end, y: 0 }, cost }
+}
+
+test "a map says which link starts at a cell, however they were listed" {
+  links = [link(4, 3, 1), link(1, 3, 1_000_000), link(3, 1, 40)]
+  grid = Grid.parse("..#..", :four_way, links)
+  expect List.filled_by(7, i => grid.link_at(Cell { x: i - 1, y: 0 }))
+    == [none, none, links[1], none, links[2], links[0], none]
+  expect grid == Grid.new(5, 1, [1, 1, 0, 1, 1], :four_way, links.reversed())
+  expect Grid.parse("..#..", :four_way).link_at(Cell { x: 1, y: 0 }) is none
+}
+
+test "a bad link is refused, with its reason" {
+  (bad, fault) = each(
+    (link(0, 2, 10), LinkFault.end_in_wall),
+    (link(2, 0, 10), LinkFault.start_in_wall),
+    (link(5, 0, 10), LinkFault.start_off_map),
+    (link(Int.min_value(), 0, 10), LinkFault.start_off_map),
+    (link(0, -1, 10), LinkFault.end_off_map),
+    (link(1, 1, 10), LinkFault.ends_at_start),
+    (link(1, 3, 0), LinkFault.bad_cost),
+    (link(1, 3, -1), LinkFault.bad_cost),
+    (link(1, 3, 1_000_001), LinkFault.bad_cost),
+  )
+
+  expect Grid.parse("..#..", :four_way, [bad]) fails :bad_link(BadLink {
+    index: 0,
+    link: bad,
+    fault,
+  })
+}
+
+test "the first bad link in the list is the one that's named" {
+  links = [link(1, 3, 10), link(1, 4, 10), link(0, 2, 10)]
+  second = BadLink { index: 1, link: links[1], fault: :shared_start }
+  expect Grid.parse("..#..", :four_way, links[..each(2, 3)]) fails :bad_link(second)
+  expect "{BadGrid.bad_link(second)}"
+    == "the link at index 1, from (1, 0) to (4, 0), starts where an earlier link does"
+}
+
+test "a map may have 1,000 links, and no more" {
+  (line, links) = (".".repeat(1002), List.filled_by(1001, x => link(x, 1001, 10)))
+  expect Grid.parse(line, :four_way, links[..1000]).links == links[..1000]
+  expect Grid.parse(line, :four_way, links) fails :too_many_links
+  expect Grid.parse(line, :four_way, [link(0, 0, 10)] + links) fails :bad_link(BadLink {
+    index: 0,
+    ..,
+  })
+}
+
+test "only a map with links is limited to 2^28 tiles" {
+  expect Grid.new((1 << 28) + 1, 1, [], :four_way, [link(0, 1, 10)]) fails :too_large_for_links
+  expect Grid.new(1 << 28, 1, [], :four_way, [link(0, 1, 10)]) fails :wrong_tile_count
+  expect Grid.new((1 << 28) + 1, 1, [], :four_way) fails :wrong_tile_count
+}

@@ -6,9 +6,12 @@ pub module
 import ./grid
 
 pub type BadGrid = grid.BadGrid
+pub type BadLink = grid.BadLink
 pub type Cell = grid.Cell
 pub type Direction = grid.Direction
 pub type Grid = grid.Grid
+pub type Link = grid.Link
+pub type LinkFault = grid.LinkFault
 pub type Movement = grid.Movement
 
 // What the tile at (x, y) costs to enter. That's 0 for a wall, and for what's off the map.
