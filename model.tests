@@ -2,12 +2,16 @@
 // code.
 
 import random { Rng }
-import ./grid { Grid, Movement }
+import ./grid { Cell, Grid, Link, Movement }
 
 pub const no_route = 1 << 60
 
 // North, east, south and west, and then the diagonals clockwise from north-east.
 const offsets = [(0, -1), (1, 0), (0, 1), (-1, 0), (1, -1), (1, 1), (-1, 1), (-1, -1)]
+
+// Moves are numbered as those directions are, and taking a link comes after them.
+pub const by_link = 8
+const move_count = 9
 
 pub data Move { to: Int, cost: Int }
 
@@ -18,6 +22,11 @@ fn cost_at(grid: Grid, x: Int, y: Int) -> Int {
 // Returns where a move from a tile leads and what it costs, or none if it isn't allowed.
 pub fn try_move(grid: Grid, tile: Int, direction: Int) -> Move? {
   (x, y) = (tile % grid.width, tile / grid.width)
+  if direction == by_link {
+    link = try grid.links.first_where(it => it.start == Cell { x, y })
+    return Move { to: link.end.y * grid.width + link.end.x, cost: link.cost }
+  }
+
   (dx, dy) = offsets[direction]
   cost = cost_at(grid, x + dx, y + dy)
   if cost_at(grid, x, y) == 0 or cost == 0 { return none }
@@ -34,8 +43,9 @@ pub fn lowest_costs(grid: Grid) -> List<List<Int>> {
   var lowest = List.filled(size, List.filled(size, no_route))
   for from in 0..size {
     if grid.costs[from] != 0 { lowest[from][from] = 0 }
-    for direction in 0..8 {
-      if try_move(grid, from, direction) is some(move) { lowest[from][move.to] = move.cost }
+    for direction in 0..move_count {
+      move = try_move(grid, from, direction) else continue
+      lowest[from][move.to] = min(lowest[from][move.to], move.cost)
     }
   }
 
@@ -52,18 +62,18 @@ pub fn lowest_costs(grid: Grid) -> List<List<Int>> {
 
 // Returns all the first moves that begin a cheapest route to each tile, by Dijkstra's algorithm.
 // Each is a bit. A tile that can't be reached has none, and the source has them all.
-pub fn best_moves(grid: Grid, source: Size) -> List<u8> {
+pub fn best_moves(grid: Grid, source: Size) -> List<u16> {
   var distances = List.filled(grid.costs.size, Int.max_value())
-  var best = List.filled(grid.costs.size, u8(0))
+  var best = List.filled(grid.costs.size, u16(0))
   var queue = Heap<(Int, Int)>()
-  (distances[source], best[source]) = (0, 0xff)
+  (distances[source], best[source]) = (0, 0x1ff)
   queue.push((0, source), (a, b) => a < b)
   while queue.pop((a, b) => a < b) is some((distance, at)) {
     if distance > distances[at] { continue }
-    for direction in 0..8 {
+    for direction in 0..move_count {
       step = try_move(grid, at, direction) else continue
       total = distance + step.cost
-      first = if at == source { u8(1) << direction } else { best[at] }
+      first = if at == source { u16(1) << direction } else { best[at] }
       if total < distances[step.to] {
         distances[step.to] = total
         best[step.to] = first
@@ -86,16 +96,20 @@ pub fn fewest_runs(grid: Grid, lowest: [List<Int>], from: Int, destinations: [u3
   })
 }
 
-// The same, given a test of whether a direction is best for a destination.
+// The same, given a test of whether a move is best for a destination. None is if it can't be
+// reached.
 pub fn fewest_runs_by(from: Int, destinations: [u32], is_best: fn(Int, Int) -> Bool) -> Int {
-  if destinations.all(to => to == from) { return 0 }
+  reached = destinations.filter(to => {
+    to != from and List.filled_by(move_count, direction => is_best(to, direction)).has(true)
+  })
+
+  if reached.is_empty() { return 0 }
 
   // For each direction, the fewest runs so far if the last one has that direction.
-  var fewest = List.filled(8, 1)
-  for to in destinations {
-    if to == from { continue }
-    with_new_run = (fewest.min() else panic("there are eight")) + 1
-    for direction in 0..8 {
+  var fewest = List.filled(move_count, 1)
+  for to in reached {
+    with_new_run = (fewest.min() else panic("there are nine")) + 1
+    for direction in 0..move_count {
       fewest[direction] = if is_best(to, direction) {
         min(fewest[direction], with_new_run)
       } else {
@@ -104,7 +118,7 @@ pub fn fewest_runs_by(from: Int, destinations: [u32], is_best: fn(Int, Int) -> B
     }
   }
 
-  fewest.min() else panic("there are eight")
+  fewest.min() else panic("there are nine")
 }
 
 // A map's costs are drawn from one of these. Few different costs make many ties.
@@ -127,4 +141,51 @@ pub fn random_grid(width: Size, height: Size, movement: Movement, edit rng: Rng)
     List.filled_by(width * height, _ => palette[rng.below(palette.size)]),
     movement,
   )
+}
+
+// A random map with some lines of walls down it, so that it has floors side by side.
+pub fn random_floors(width: Size, height: Size, movement: Movement, edit rng: Rng) -> Grid {
+  var costs = random_grid(width, height, movement, edit rng).costs
+  for _ in 0..rng.below(5) {
+    x = rng.below(width)
+    for y in 0..height { costs[y * width + x] = 0 }
+  }
+
+  Grid.new(width, height, costs, movement)
+}
+
+// The costs of a map's links are drawn from one of these. Most can tie with a walk, or just miss.
+const link_palettes: List<List<Int>> = [
+  [10],
+  [1, 2, 3],
+  [9, 10, 11, 14, 19, 20, 21, 24, 28, 30],
+  [10, 20, 30, 40, 50, 70, 100, 140],
+  [10, 2549, 2550, 2551, 3570, 16_000],
+  [1, 10, 32_767, 65_535, 65_536, 999_999, 1_000_000],
+]
+
+// Gives a map up to `count` links. Some end beside their starts, or where another starts or ends.
+pub fn with_random_links(grid: Grid, count: Size, edit rng: Rng) -> Grid {
+  palette = link_palettes[rng.below(link_palettes.size)]
+  open_cells = List
+    .filled_by(grid.costs.size, tile => Cell { x: tile % grid.width, y: tile / grid.width })
+    .filter(cell => cost_at(grid, cell.x, cell.y) != 0)
+  var links = List<Link>()
+  for _ in 0..count {
+    start = rng.choice(open_cells) else break
+    near =
+      open_cells.filter(cell => (cell.x - start.x).abs() <= 2 and (cell.y - start.y).abs() <= 1)
+    ends = match rng.below(4) {
+      0 => near
+      1 => near + links.flat_map(link => [link.start, link.end])
+      else => open_cells
+    }
+
+    end = ends[rng.below(ends.size)]
+    if end != start and links.all(link => link.start != start) {
+      links.push(Link { start, end, cost: palette[rng.below(palette.size)] })
+    }
+  }
+
+  Grid.new(grid.width, grid.height, grid.costs, grid.movement, links)
 }

@@ -34,7 +34,7 @@ fn expect_plain_rows(grid: Grid, interval: Size, build: fn(Region) -> List<Batch
         best = model.best_moves(grid, tiles[region.ranks[node]])
         var row = List.filled(batch.shelf.size_of(handle), u32(0))
         batch.shelf.read(handle, edit row)
-        expect row == plain_compress(tiles.map(tile => best[tile]))
+        expect row == plain_compress(tiles.map(tile => u8.wrap(best[tile])))
       }
 
       node += 1
