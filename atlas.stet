@@ -139,7 +139,7 @@ fn joined<T: Cost>(nodes: [Node], take halves: List<Atlas<T>>) -> Atlas<T> {
 }
 
 // Lets routes go by way of any gates from `first_stop` on, by the Floyd-Warshall algorithm.
-simd fn close<T: Cost>(edit costs: Matrix<T>, size: Size, first_stop: Size) {
+pub simd fn close<T: Cost>(edit costs: Matrix<T>, size: Size, first_stop: Size) {
   var via = List.filled(costs.stride, T.no_route())
   for stop in first_stop..size {
     via.copy_from(costs.row(stop))
@@ -154,23 +154,35 @@ simd fn close<T: Cost>(edit costs: Matrix<T>, size: Size, first_stop: Size) {
 // Climb of its own.
 data Climb<T> { costs: Matrix<T>, halves: List<Climb<T>?> }
 
-// A source's lane, and its node.
-data Source { lane: u32, node: u32 }
+// A node where a lane's routes may start, and what they've cost by then.
+pub data Source<T> { lane: u32, node: u32, cost: T }
 
-// Finds the cheapest routes in this part from each of the `sources`, which have a lane each.
-// `visit` gets each leaf's nodes, with a row of costs for each.
-pub fn Atlas.spread<T: Cost>(self, sources: [u32], visit: fn([u32], Matrix<T>)) {
-  by_node = List
-    .filled_by(sources.size, lane => Source { lane: u32(lane), node: sources[lane] })
-    .sorted_by(source => source.node)
-  climb = @climb(by_node, sources.size)
+// Gives each node a lane, whose routes start there at no cost.
+pub fn sources_at<T: Cost>(nodes: [u32]) -> List<Source<T>> {
+  List.filled_by(nodes.size, lane => Source {
+    lane: u32(lane),
+    node: nodes[lane],
+    cost: T.of_int(0),
+  })
+}
+
+// Finds each lane's cheapest routes in this part, from any of its sources. `visit` gets each leaf's
+// nodes, with a row of costs for each.
+pub fn Atlas.spread<T: Cost>(
+  self,
+  sources: [Source<T>],
+  lane_count: Size,
+  visit: fn([u32], Matrix<T>),
+) {
+  climb = @climb(sources.sorted_by(source => source.node), lane_count)
   @descend(climb.costs, climb.halves, visit)
 }
 
-// The same, as a matrix with a row for each of the part's nodes in turn.
+// The same from nodes that have a lane each, as a matrix with a row for each of the part's nodes in
+// turn.
 pub fn Atlas.costs_from<T: Cost>(self, sources: [u32]) -> Matrix<T> {
   var all = Matrix<T>.new(@end - @start, sources.size)
-  @spread(sources, (leaf, costs) => {
+  @spread(sources_at<T>(sources), sources.size, (leaf, costs) => {
     for i, node in leaf { all.row(node - @start).copy_from(costs.row(i)) }
   })
 
@@ -178,12 +190,15 @@ pub fn Atlas.costs_from<T: Cost>(self, sources: [u32]) -> Matrix<T> {
 }
 
 // allow(may-not-terminate): it follows the tree of parts
-fn Atlas.climb<T: Cost>(self, sources: [Source], lane_count: Size) -> Climb<T> {
+fn Atlas.climb<T: Cost>(self, sources: [Source<T>], lane_count: Size) -> Climb<T> {
   var costs = Matrix<T>.new(@gates.size, lane_count), halves = List<Climb<T>?>()
   if @halves.is_empty() {
     for source in sources {
       from = @gates.find(source.node) else panic("a leaf's nodes are all gates")
-      for to in 0..@gates.size { costs.at(to, source.lane) = @costs.at(to, from) }
+      for to in 0..@gates.size {
+        edit best = costs.at(to, source.lane)
+        best = cheaper(best, source.cost.plus(@costs.at(to, from)))
+      }
     }
 
     return Climb { costs, halves }

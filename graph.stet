@@ -1,8 +1,10 @@
-// One region as a graph, cut up into parts.
+// Regions as graphs, each cut up into parts, and the links between their nodes.
 
+import arrays
 import parallel
 import ./grid { Cell, Direction, Grid, wall }
-import ./order { Place }
+import ./network { Network }
+import ./order { Order, Place }
 import ./parts { Part, Site }
 import ./runs { MoveSet, has_move }
 import ./walks
@@ -18,16 +20,67 @@ expect Direction.all.all(way => {
   (back.dx, back.dy) == (-way.dx, -way.dy)
 })
 
-// A Region counts costs in this unit, so that more of them fit in narrow lanes.
+// A Graph without links counts costs in this unit, so that more of them fit in narrow lanes.
 pub const cost_unit = 2
 
 expect Direction.all.all(way => way.length % cost_unit == 0)
 
-// The nodes are numbered so that each part's are together, and `ranks` has each one's rank.
-pub data Region { nodes: List<Node>, ranks: List<u32>, whole: Part }
+// The nodes are numbered so that each part's are together, and `ranks` has each one's rank in
+// the region. The regions before it in its graph have `first` nodes between them.
+pub data Region { nodes: List<Node>, ranks: List<u32>, whole: Part, first: Size = 0 }
+
+// A node, and its region's position in a graph.
+pub data Spot { region: Size, node: u32 }
+
+// A link between two nodes.
+pub data Jump { start: Spot, end: Spot, cost: Int }
+
+// The regions that share one order of destinations. `tiles` has the tile of each of their nodes in
+// turn, and the jumps are in the order of their starts.
+pub data Graph { regions: List<Region>, tiles: List<u32>, jumps: List<Jump> = [] }
+
+// Returns the graph of one region that no link touches. `tiles` lists its tiles by rank.
+pub fn Graph.of_region(grid: Grid, tiles: [u32], places: [Place]) -> Graph {
+  region = Region.of(grid, tiles, places)
+  Graph { tiles: region.ranks.map(rank => tiles[rank]), regions: [region] }
+}
+
+pub fn Graph.of_network(grid: Grid, order: Order, network: Network) -> Graph {
+  // A link's cost may be odd, so the unit is 1.
+  var regions =
+    parallel.map(network.regions, it => Region.of(grid, order.regions[it], order.places, 1))
+  var tiles = List<u32>()
+  for member, number in network.regions {
+    regions[member].first = network.first_rank(number)
+    for rank in regions[member].ranks { tiles.push(order.regions[number][rank]) }
+  }
+
+  var jumps = parallel.map(grid.links, link => {
+    spots = arrays.map([link.start, link.end], cell => {
+      place = order.places[cell.y * grid.width + cell.x]
+      region = network.member(place.region) else panic("a link's regions are members")
+      node = regions[region].ranks.find(place.rank) else panic("each rank has a node")
+      Spot { region, node: u32(node) }
+    })
+
+    Jump { start: spots[0], end: spots[1], cost: link.cost }
+  })
+
+  jumps.sort_by(jump => (jump.start.region, jump.start.node))
+  Graph { regions, tiles, jumps }
+}
+
+// Returns the number of jumps that start in earlier regions.
+pub fn Graph.first_jump(self, region: Size) -> Size {
+  @jumps.partition_point(jump => jump.start.region < region)
+}
+
+pub fn Graph.jumps_from(self, region: Size) -> [Jump] {
+  @jumps[@first_jump(region)..@first_jump(region + 1)]
+}
 
 // `tiles` lists the region's tiles by rank.
-pub fn Region.of(grid: Grid, tiles: [u32], places: [Place]) -> Region {
+pub fn Region.of(grid: Grid, tiles: [u32], places: [Place], unit: Int = cost_unit) -> Region {
   var sites = List.filled_by(tiles.size, rank => {
     cell = grid.cell_at(tiles[rank])
     Site { xy: [u32(cell.x), u32(cell.y)], rank: u32(rank) }
@@ -44,7 +97,7 @@ pub fn Region.of(grid: Grid, tiles: [u32], places: [Place]) -> Region {
       cost = grid.step_cost(cell, direction) else continue
       tile = grid.tile_at(cell.moved(direction)) else panic("an allowed step stays on the map")
       node.neighbors[i] = numbers[places[tile].rank]
-      node.costs[i] = u16(cost / cost_unit)
+      node.costs[i] = u16(cost / unit)
     }
 
     node

@@ -30,7 +30,7 @@ pub fn Outlook.of<T: Cost>(part: Atlas<T>, whole: Atlas<T>, region: Region) -> O
   for i, rank in region.ranks[part.start..part.end] { rows[rank] = u32(i) }
   if not ring.is_empty() {
     var numbers = [u32(0); parts.max_leaf_size]
-    whole.spread(ring, (leaf, costs) => {
+    whole.spread(atlas.sources_at<T>(ring), ring.size, (leaf, costs) => {
       if part.has(leaf[0]) {
         for i, node in leaf {
           patterns.costs.row(node - part.start).copy_from(costs.row(i))

@@ -1,0 +1,48 @@
+import random
+import ./grid { Movement }
+import ./model
+import ./network { Network }
+import ./order { Order }
+
+test "a survey finds the model's lowest costs, and visits only what can be reached" (
+  movement: Movement,
+  seed: Int,
+) {
+  var rng = random.new(seed)
+  floors = model.random_floors(rng.between(2, 14), rng.between(1, 7), movement, edit rng)
+  grid = model.with_random_links(floors, rng.between(1, 12), edit rng)
+  if grid.links.is_empty() { return }
+  order = Order.of(grid)
+  linked = Graph.of_network(grid, order, Network.of(grid, order))
+  (survey, lowest) = (Survey<u32>.of(linked), model.lowest_costs(grid))
+
+  home = rng.below(linked.regions.size)
+  (region, whole) = (linked.regions[home], survey.atlases[home])
+  part = if whole.halves.is_empty() { whole } else { whole.halves[rng.below(2)] }
+  var ring = linked.jumps_from(home).map(jump => jump.start.node).filter(node => part.has(node))
+  for node in 0..whole.end {
+    if not part.has(node) { ring.push(u32(node)) }
+  }
+
+  if ring.is_empty() { return }
+  var visited = List<u32>()
+  survey.spread(home, part, ring, (at, leaf, costs) => {
+    for i, node in leaf {
+      goal = linked.tiles[linked.regions[at].first + node]
+      visited.push(goal)
+      for lane, source in ring {
+        from = linked.tiles[region.first + source]
+        var expected = lowest[from][goal]
+        if part.has(source) {
+          link = model.try_move(grid, from, model.by_link) else panic("it's a link's start")
+          expected = min(expected + turn_back_cost, link.cost + lowest[link.to][goal])
+        }
+
+        expect costs.at(i, lane) == expected
+      }
+    }
+  })
+
+  from_home = lowest[linked.tiles[region.first]]
+  expect visited.sorted() == linked.tiles.filter(goal => from_home[goal] != model.no_route).sorted()
+}
