@@ -90,16 +90,15 @@ pub fn Table.build(take grid: Grid) -> Table {
   order = Order.of(grid)
   built = parallel.map(order.regions, tiles => {
     if tiles.size == 1 { return ([], []) }
-    region = graph.Region.of(grid, tiles, order.places)
-    (rows.rows_of(region), region.ranks)
+    region = graph.Graph.of_region(grid, tiles, order.places)
+    (rows.rows_of(region), region.tiles)
   })
 
   var batches = List<Batch>(), found = List.filled(grid.costs.size, Found {})
-  for region, (region_batches, ranks) in take built {
-    tiles = order.regions[region]
+  for (region_batches, tiles) in take built {
     for batch in take region_batches {
       for i, handle in batch.handles {
-        found[tiles[ranks[batch.start + i]]] = Found {
+        found[tiles[batch.start + i]] = Found {
           batch: u32(batches.size),
           handle,
           run_count: batch.shapes[i].run_count,

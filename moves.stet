@@ -2,6 +2,7 @@
 
 import ./atlas { Atlas }
 import ./graph { Node }
+import ./link_rows { Choices, any_choice, by_link }
 import ./matrix { Cost, Matrix, block_size, cheaper, load_block, offer_all, store_block }
 import ./outlook { Outlook, chunk_size }
 import ./runs { MoveSet, any_move }
@@ -9,13 +10,15 @@ import ./runs { MoveSet, any_move }
 // Moves are compressed this many sources at a time.
 pub const lane_count = 2 * block_size
 
-// The result has a row for each of the outlook's, and a lane for each node of the part. Its stride
-// is a multiple of `lane_count`, and any move will do in its padding.
-pub simd fn best_moves<T: Cost>(
-  view: Outlook<T>,
-  part: Atlas<T>,
-  nodes: [Node],
-) -> Matrix<MoveSet> {
+// The best moves from a link's start, for each row of an outlook. The link is `lane` of its ring.
+pub data LinkMoves { node: u32, lane: Size, choices: List<Choices> }
+
+// `walking` has a row for each of the outlook's, and a lane for each node of the part. Its stride
+// is a multiple of `lane_count`. Any move will do in its padding, and in the lane of a link's
+// start.
+pub data BestMoves { walking: Matrix<MoveSet>, of_links: List<LinkMoves> }
+
+pub simd fn best_moves<T: Cost>(view: Outlook<T>, part: Atlas<T>, nodes: [Node]) -> BestMoves {
   size = part.end - part.start
   inside = part.costs_from(List.filled_by(size, i => u32(part.start + i)))
   exits = outlook.exit_costs(part, inside, view.ring, nodes)
@@ -23,6 +26,13 @@ pub simd fn best_moves<T: Cost>(
 
   stride = size.round_up(lane_count)
   var moves = Matrix { stride, items: List.filled(view.row_count * stride, any_move) }
+  var of_links = List<LinkMoves>()
+  for lane, node in view.ring {
+    if part.has(node) {
+      of_links.push(LinkMoves { node, lane, choices: List.filled(view.row_count, any_choice) })
+    }
+  }
+
   var lowest = Matrix<T>.new(chunk_size, size)
   for start in 0..view.row_count by chunk_size {
     end = min(start + chunk_size, view.row_count)
@@ -65,9 +75,20 @@ pub simd fn best_moves<T: Cost>(
         store_block(edit moves.items, row * stride + lane, bytes)
       }
     }
+
+    // A link's start gets its walking moves from there, and the link too wherever that's as cheap.
+    for edit link in of_links {
+      own = link.node - part.start
+      for row in start..end {
+        if row == own { continue }
+        is_best = view.costs.at(row, link.lane) == costs[(row - start) * exits.stride + own]
+        link.choices[row] =
+          u16(replace(edit moves.at(row, own), any_move)) | (u16(Int(is_best)) << by_link)
+      }
+    }
   }
 
-  moves
+  BestMoves { walking: moves, of_links }
 }
 
 // Returns the first moves of the routes whose costs are `inside`, and then those of `exits`.

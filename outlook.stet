@@ -1,15 +1,19 @@
-// What the sources in one part need to know about all the destinations in their region.
+// What the sources in one part need to know about all the destinations that they can reach.
 //
 // Any route out of the part crosses its ring, which is the nodes just outside it. So the best moves
 // to a destination outside depend only on the costs to it from the ring, and only on the
 // differences between those. Destinations with the same differences share one pattern. The smaller
 // the part, the fewer patterns there are, and each half's can be worked out from the whole's.
+//
+// A link is one more way out, wherever it ends. So the ring also lists each node inside the part
+// where a link starts, and there it stands for having taken that link.
 
 import ./atlas { Atlas }
-import ./graph { Node, Region }
+import ./graph { Node }
 import ./matrix { Cost, Matrix, block_size, load_block, offer, offer_all, store_block }
 import ./parts
 import ./patterns { Patterns }
+import ./survey { Survey }
 
 // The destinations from rank `start` up to the next stretch's all have this row of an outlook.
 pub data Stretch { start: u32, row: u32 }
@@ -21,28 +25,43 @@ pub data Outlook<T> { ring: List<u32>, costs: Matrix<T>, row_count: Size, stretc
 // This many rows are worked on at a time, so that they stay in the cache.
 pub const chunk_size = 64
 
-// Works out a part's outlook from scratch. `whole` is the region's atlas.
-pub fn Outlook.of<T: Cost>(part: Atlas<T>, whole: Atlas<T>, region: Region) -> Outlook<T> {
-  ring = ring_of(part, region.nodes)
+// Stands for the row of a destination that can't be reached.
+const no_row = u32.max_value()
+
+// Works out the outlook of a part of the `home` region from scratch.
+pub fn Outlook.of<T: Cost>(part: Atlas<T>, home: Size, survey: Survey<T>) -> Outlook<T> {
+  (regions, rank_count) = (survey.graph.regions, survey.graph.tiles.size)
+  var ring = ring_of(part, regions[home].nodes)
+  for jump in survey.graph.jumps_from(home) {
+    if part.has(jump.start.node) { ring.push(jump.start.node) }
+  }
+
   size = part.end - part.start
-  var patterns = Patterns<T>.new(size, ring.size, region.nodes.size / 8)
-  var rows = List.filled(region.nodes.size, u32(0))
-  for i, rank in region.ranks[part.start..part.end] { rows[rank] = u32(i) }
+  var patterns = Patterns<T>.new(size, ring.size, rank_count / 8)
+  var rows = List.filled(rank_count, no_row)
+  for i, rank in regions[home].ranks[part.start..part.end] {
+    rows[regions[home].first + rank] = u32(i)
+  }
+
   if not ring.is_empty() {
     var numbers = [u32(0); parts.max_leaf_size]
-    whole.spread(atlas.sources_at<T>(ring), ring.size, (leaf, costs) => {
-      if part.has(leaf[0]) {
+    survey.spread(home, part, ring, (at, leaf, costs) => {
+      if at == home and part.has(leaf[0]) {
         for i, node in leaf {
           patterns.costs.row(node - part.start).copy_from(costs.row(i))
         }
       } else {
         patterns.add_all(costs.items, costs.stride, edit numbers[..leaf.size])
-        for i, node in leaf { rows[region.ranks[node]] = numbers[i] }
+        region = regions[at]
+        for i, node in leaf { rows[region.first + region.ranks[node]] = numbers[i] }
       }
     })
   }
 
-  stretches = joined_up(rows.size, rank => Stretch { start: u32(rank), row: rows[rank] })
+  // What can't be reached joins a stretch that's next to it, so that it never adds a run.
+  var stretches = joined_up(rows.size, rank => Stretch { start: u32(rank), row: rows[rank] })
+  stretches.retain(stretch => stretch.row != no_row)
+  stretches[0].start = 0
   Outlook { ring, row_count: patterns.row_count, costs: take patterns.costs, stretches }
 }
 
@@ -62,8 +81,8 @@ inline fn joined_up(count: Size, stretch_at: fn(Size) -> Stretch) -> List<Stretc
   stretches
 }
 
-// Lists a part's ring in the order of its neighbors inside. Each half then has one stretch of it,
-// or nearly so, which is quick to copy.
+// Lists the nodes just outside a part, in the order of their neighbors inside. Each half then has
+// one stretch of them, or nearly so, which is quick to copy.
 fn ring_of<T>(part: Atlas<T>, nodes: [Node]) -> List<u32> {
   var ring = Set<u32>()
   for gate in part.border().sorted() {
@@ -85,6 +104,12 @@ pub simd fn exit_costs<T: Cost>(
 ) -> Matrix<T> {
   var exits = Matrix<T>.new(ring.size, inside.stride)
   for row, exit in ring {
+    // A link's own cost is counted in the costs from it.
+    if part.has(exit) {
+      exits.row(row).copy_from(inside.row(exit - part.start))
+      continue
+    }
+
     for direction, gate in nodes[exit].neighbors {
       if part.has(gate) {
         leg = T.of_int(nodes[gate].costs[graph.opposite[direction]])
@@ -118,7 +143,13 @@ pub fn Outlook.split<T: Cost>(take self, part: Atlas<T>, nodes: [Node]) -> List<
   for half in part.halves {
     var ring = List<u32>(), kept = List<Piece>()
     for lane, node in @ring {
-      if not nodes[node].neighbors.any(next => half.has(next)) { continue }
+      is_kept = if part.has(node) {
+        half.has(node)
+      } else {
+        nodes[node].neighbors.any(next => half.has(next))
+      }
+
+      if not is_kept { continue }
       if edit kept.last() is some(piece) and piece.from + piece.size == lane {
         piece.size += 1
       } else {

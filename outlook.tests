@@ -1,4 +1,5 @@
 import random
+import ./graph { Graph, Region }
 import ./grid { Movement }
 import ./model
 import ./order { Order }
@@ -37,15 +38,16 @@ test "an outlook is right whether it's made from scratch or by splitting" (
   grid = model.random_grid(rng.between(6, 14), rng.between(6, 14), movement, edit rng)
   order = Order.of(grid)
   tiles = order.regions.max_by(region => region.size) else return
-  region = Region.of(grid, tiles, order.places)
-  whole = Atlas<u32>.of(region.nodes, region.whole)
+  alone = Graph.of_region(grid, tiles, order.places)
+  costs = Survey<u32>.of(alone)
+  (region, whole) = (alone.regions[0], costs.atlases[0])
 
-  var part = copy whole, outlook = Outlook.of(whole, whole, region)
+  var part = copy whole, outlook = Outlook.of(whole, 0, costs)
   while not part.halves.is_empty() {
     side = rng.below(2)
     outlook = outlook.split(part, region.nodes)[side]
     part = part.halves[side]
     expect_true_to_costs(outlook, part, whole, region)
-    expect_true_to_costs(Outlook.of(part, whole, region), part, whole, region)
+    expect_true_to_costs(Outlook.of(part, 0, costs), part, whole, region)
   }
 }

@@ -1,4 +1,4 @@
-// Works out the rows of one region, on all cores.
+// Works out the rows of one graph, on all cores.
 //
 // Each job takes one large part, and finds its outlook from scratch. It then splits that again and
 // again, down to batches of sources that are small enough to have a vector lane each.
@@ -6,28 +6,51 @@
 import parallel
 import ./atlas { Atlas }
 import ./compressor { Compressor }
-import ./graph { Node, Region }
+import ./graph { Graph, Node, opposite }
+import ./link_rows { LinkRun }
 import ./matrix { Cost }
 import ./moves { lane_count }
 import ./outlook { Outlook }
 import ./shelf { Shape, Shelf }
+import ./survey { Survey, turn_back_cost }
 
 // The most sources in a job and in a batch. Any limits give the same rows.
 pub data Limits { job: Size = 6000, batch: Size = 128 }
 
-// The rows of the nodes from `start` on. They wait on a small shelf of their own, to save memory.
-pub data Batch { start: Size, shelf: Shelf, shapes: List<Shape>, handles: List<u32> }
-
-// Returns batches that have each node's row between them, in the order of the nodes.
-pub fn rows_of(region: Region, limits: Limits = Limits {}) -> List<Batch> {
-  longest = longest_route_bound(region.nodes)
-  if longest < 1 << 15 { return batches_of<u16>(region, limits) }
-  if longest < 1 << 31 { batches_of<u32>(region, limits) } else { batches_of<u64>(region, limits) }
+// The rows of a graph's nodes from `start` on. They wait on a small shelf of their own, to save
+// memory. A link's start has an empty row there, and its real one in `link_rows`, after its place
+// in the batch.
+pub data Batch {
+  start: Size,
+  shelf: Shelf,
+  shapes: List<Shape>,
+  handles: List<u32>,
+  link_rows: List<(Size, List<LinkRun>)>,
 }
 
-// Returns a cost that no cheapest route is above. It's that of going in to one node and back out,
-// along a tree of the fewest steps.
-fn longest_route_bound(nodes: [Node]) -> Int {
+// Returns batches that have the row of each node with a way out between them, in the order of the
+// nodes.
+pub fn rows_of(graph: Graph, limits: Limits = Limits {}) -> List<Batch> {
+  longest = longest_route_bound(graph)
+  if longest < 1 << 15 { return batches_of<u16>(graph, limits) }
+  if longest < 1 << 31 { batches_of<u32>(graph, limits) } else { batches_of<u64>(graph, limits) }
+}
+
+// Returns a cost that no cheapest route is above, even from a link's lane. Whatever can be reached
+// has some route that walks across each region at most once, and leaves it by at most one link.
+fn longest_route_bound(graph: Graph) -> Int {
+  var total = if graph.jumps.is_empty() { 0 } else { turn_back_cost }
+  for number, region in graph.regions {
+    total += longest_walk_bound(region.nodes)
+    if graph.jumps_from(number).max_by(jump => jump.cost) is some(dearest) { total += dearest.cost }
+  }
+
+  total
+}
+
+// Returns a cost that no cheapest walk in a region is above. It's that of going in to one node and
+// back out, along a tree of the fewest steps.
+fn longest_walk_bound(nodes: [Node]) -> Int {
   root = nodes.size / 2
   var queue: List<(u32, Int, Int)> = [(u32(root), 0, 0)], is_seen = List.filled(nodes.size, false)
   is_seen[root] = true
@@ -42,7 +65,7 @@ fn longest_route_bound(nodes: [Node]) -> Int {
         (
           next,
           outward + nodes[at].costs[direction],
-          inward + nodes[next].costs[graph.opposite[direction]],
+          inward + nodes[next].costs[opposite[direction]],
         )
       )
     }
@@ -51,24 +74,29 @@ fn longest_route_bound(nodes: [Node]) -> Int {
   most_out + most_in
 }
 
-fn batches_of<T: Cost>(region: Region, limits: Limits) -> List<Batch> {
+fn batches_of<T: Cost>(graph: Graph, limits: Limits) -> List<Batch> {
   // Patterns compares differences of costs, which may be negative, so they take one more bit.
-  proved require 2 * longest_route_bound(region.nodes) < T.no_route().widened()
+  proved require 2 * longest_route_bound(graph) < T.no_route().widened()
 
-  whole = Atlas<T>.of(region.nodes, region.whole)
-  var jobs = List<read Atlas<T>>(), waiting: List<read Atlas<T>> = [whole]
-  while waiting.pop() is some(part) {
-    if part.is_within(limits.job) {
-      jobs.push(part)
-    } else {
-      waiting.extend([part.halves[1], part.halves[0]])
+  costs = Survey<T>.of(graph)
+  var jobs = List<(Size, read Atlas<T>)>()
+  for home, whole in costs.atlases {
+    if whole.end == 1 and graph.jumps_from(home).is_empty() { continue }
+    var waiting: List<read Atlas<T>> = [whole]
+    while waiting.pop() is some(part) {
+      if part.is_within(limits.job) {
+        jobs.push((home, part))
+      } else {
+        waiting.extend([part.halves[1], part.halves[0]])
+      }
     }
   }
 
   var batches = List<Batch>()
-  found = parallel.map(jobs, part => {
-    var job = Job {}
-    job.add_part(part, Outlook.of(part, whole, region), region.nodes, limits)
+  found = parallel.map(jobs, ((home, part)) => {
+    region = graph.regions[home]
+    var job = Job { first_node: region.first, rank_count: graph.tiles.size }
+    job.add_part(part, Outlook.of(part, home, costs), region.nodes, limits)
     take job.batches
   })
 
@@ -76,7 +104,13 @@ fn batches_of<T: Cost>(region: Region, limits: Limits) -> List<Batch> {
   batches
 }
 
-data Job { batches: List<Batch> = [], compressor: Compressor = Compressor.new() }
+// `first_node` is where the nodes of the job's region begin among its graph's.
+data Job {
+  first_node: Size,
+  rank_count: Size,
+  batches: List<Batch> = [],
+  compressor: Compressor = Compressor.new(),
+}
 
 // allow(may-not-terminate): it follows the tree of parts
 fn Job.add_part<T: Cost>(
@@ -97,14 +131,24 @@ fn Job.add_part<T: Cost>(
   best = moves.best_moves(view, part, nodes)
   for start in part.start..part.end by lane_count {
     size = min(lane_count, part.end - start)
-    @compressor.run(best, start - part.start, size, view.stretches)
-    shapes = List.filled_by(size, lane => Shape {
+    @compressor.run(best.walking, start - part.start, size, view.stretches)
+    var shapes = List.filled_by(size, lane => Shape {
       run_count: u32(@compressor.row(lane).size),
-      rank_count: u32(nodes.size),
+      rank_count: u32(@rank_count),
     })
 
-    (shelf, handles) = Shelf.of(shapes, (lane, edit out) => out.copy_from(@compressor.row(lane)))
-      else panic("a compressed row ascends from rank 0")
-    @batches.push(Batch { start, shelf, shapes, handles })
+    var of_links = List<(Size, List<LinkRun>)>()
+    for link in best.of_links {
+      if not (start <= link.node < start + size) { continue }
+      choices = view.stretches.map(stretch => link.choices[stretch.row])
+      of_links.push((link.node - start, link_rows.compress(view.stretches, choices)))
+      shapes[link.node - start].run_count = 0
+    }
+
+    (shelf, handles) = Shelf.of(
+      shapes,
+      (lane, edit out) => out.copy_from(@compressor.row(lane)[..out.size]),
+    ) else panic("a compressed row ascends from rank 0")
+    @batches.push(Batch { start: @first_node + start, shelf, shapes, handles, link_rows: of_links })
   }
 }

@@ -1,6 +1,8 @@
 import random
-import ./grid { Direction, Grid, Movement }
+import ./graph { Region }
+import ./grid { Cell, Direction, Grid, Link, Movement }
 import ./model
+import ./network { Network }
 import ./order { Order }
 import ./parts { Part, max_leaf_size }
 import ./runs { MoveSet, Run, any_move, pack }
@@ -21,17 +23,17 @@ fn plain_compress(best: [MoveSet]) -> List<Run> {
 }
 
 // Compares the row of every `interval`th node of the map's largest region with the plain version's.
-fn expect_plain_rows(grid: Grid, interval: Size, build: fn(Region) -> List<Batch>) {
+fn expect_plain_rows(grid: Grid, interval: Size, build: fn(Graph) -> List<Batch>) {
   order = Order.of(grid)
   tiles = order.regions.max_by(region => region.size) else return
   if tiles.size == 1 { return }
-  region = Region.of(grid, tiles, order.places)
+  region = Graph.of_region(grid, tiles, order.places)
   var node = 0
   for batch in build(region) {
     expect batch.start == node
     for handle in batch.handles {
       if node % interval == 0 {
-        best = model.best_moves(grid, tiles[region.ranks[node]])
+        best = model.best_moves(grid, region.tiles[node])
         var row = List.filled(batch.shelf.size_of(handle), u32(0))
         batch.shelf.read(handle, edit row)
         expect row == plain_compress(tiles.map(tile => u8.wrap(best[tile])))
@@ -79,7 +81,7 @@ fn halved(start: Size, end: Size) -> Part {
 
 // A line of nodes from west to east. One part has all but the two at each end, and it takes `steps`
 // steps of `cost` each to cross that part. The two outermost steps cost 1.
-fn line_across(steps: Size, cost: u16) -> Region {
+fn line_across(steps: Size, cost: u16) -> Graph {
   size = steps + 3
   nodes = List.filled_by(size, at => {
     var node = Node { neighbors: [u32(at); 8], costs: [u16(0); 8] }
@@ -99,7 +101,8 @@ fn line_across(steps: Size, cost: u16) -> Region {
 
   rest = Part { start: 2, end: size, halves: [halved(2, size - 2), halved(size - 2, size)] }
   whole = Part { start: 0, end: size, halves: [halved(0, 2), rest] }
-  Region { nodes, ranks: List.filled_by(size, at => u32(at)), whole }
+  ranks = List.filled_by(size, at => u32(at))
+  Graph { regions: [Region { nodes, ranks, whole }], tiles: ranks }
 }
 
 // The part costs 2^15 or 2^31 to cross. In lanes of 16 or 32 bits, every route's cost would fit,
@@ -131,7 +134,85 @@ test "no cheapest route costs more than the bound that picks the width" (
   order = Order.of(grid)
   lowest = model.lowest_costs(grid)
   for tiles in order.regions {
-    bound = graph.cost_unit * longest_route_bound(Region.of(grid, tiles, order.places).nodes)
+    bound = graph.cost_unit * longest_route_bound(Graph.of_region(grid, tiles, order.places))
     expect tiles.all(from => tiles.all(to => lowest[from][to] <= bound))
+  }
+}
+
+// Checks that each row of a map's network gives best moves, in the model's fewest runs.
+fn expect_true_linked_rows(grid: Grid, build: fn(Graph) -> List<Batch>) {
+  if grid.links.is_empty() { return }
+  order = Order.of(grid)
+  members = Network.of(grid, order)
+  linked = Graph.of_network(grid, order, members)
+  destinations = members.regions.flat_map(region => order.regions[region])
+  var rows = List.filled(linked.tiles.size, List<(Int, Int)>())
+  for batch in build(linked) {
+    for i, handle in batch.handles {
+      var row = List.filled(batch.shelf.size_of(handle), u32(0))
+      batch.shelf.read(handle, edit row)
+      rows[batch.start + i] = row.map(run => (Int(run) / 8, Int(run) % 8))
+    }
+
+    for (i, row) in batch.link_rows {
+      expect rows[batch.start + i].is_empty()
+      rows[batch.start + i] = row.map(run => (Int(run) / 16, Int(run) % 16))
+    }
+  }
+
+  for node, from in linked.tiles {
+    best = model.best_moves(grid, from)
+    expect rows[node].size
+      == model.fewest_runs_by(from, destinations, (to, move) => (best[to] >> move) & 1 == 1)
+    for rank, to in destinations {
+      if to == from or best[to] == 0 { continue }
+      (_, move) =
+        rows[node].last_where(((start, _)) => start <= rank) else panic("no run covers it")
+      expect (best[to] >> move) & 1 == 1
+    }
+  }
+}
+
+test "rows are right with links, with any limits and any width of costs" (
+  movement: Movement,
+  seed: Int,
+) {
+  set_time_limit(120s)
+  var rng = random.new(seed)
+  floors = model.random_floors(16, 11, movement, edit rng)
+  grid = model.with_random_links(floors, 1 << rng.between(0, 6), edit rng)
+  limits = Limits { job: 1 << rng.between(4, 8), batch: 1 << rng.between(4, 8) }
+  is_widest = rng.below(4) == 0
+  expect_true_linked_rows(grid, linked => {
+    if is_widest { batches_of<u64>(linked, limits) } else { rows_of(linked, limits) }
+  })
+}
+
+test "rows are right where links cost about as much as narrow lanes can hold" {
+  // The corridor's ends lead to two islands, and each of those to a third that has no way back.
+  cost = each(8000, 8100, 16_000, 16_383, 16_384, 32_767, 32_768, 65_535, 65_536)
+  links = [(0, 41, cost), (39, 43, 1), (41, 45, cost), (43, 45, 2 * cost - 300)].map(
+    ((start, end, price)) => {
+      Link { start: Cell { x: start, y: 0 }, end: Cell { x: end, y: 0 }, cost: price }
+    }
+  )
+
+  grid = Grid.parse(".".repeat(40) + "#.#.#..", :four_way, links)
+  expect_true_linked_rows(grid, linked => rows_of(linked, Limits { job: 64, batch: 32 }))
+}
+
+test "no cheapest route by links costs as much as the bound that picks the width" (
+  movement: Movement,
+  seed: Int,
+) {
+  var rng = random.new(seed)
+  floors = model.random_floors(rng.between(2, 12), rng.between(1, 3), movement, edit rng)
+  grid = model.with_random_links(floors, rng.between(1, 12), edit rng)
+  if grid.links.is_empty() { return }
+  order = Order.of(grid)
+  linked = Graph.of_network(grid, order, Network.of(grid, order))
+  (lowest, bound) = (model.lowest_costs(grid), longest_route_bound(linked))
+  for from in linked.tiles {
+    expect lowest[from].all(cost => cost == model.no_route or cost + turn_back_cost <= bound)
   }
 }
