@@ -10,8 +10,10 @@ part saving, proofs/firststep
 import crc
 import cursor
 import parallel
-import ./graph
+import ./graph { Graph }
 import ./grid as grids
+import ./link_rows { LinkRun }
+import ./network as networks { Network }
 import ./order as orders { Order, no_region }
 import ./rows { Batch }
 import ./runs { Run }
@@ -27,27 +29,39 @@ pub type Link = grids.Link
 pub type LinkFault = grids.LinkFault
 pub type Movement = grids.Movement
 
-pub type Step = move(Direction) | arrived | unreachable
+// `:link` means to take the link that starts at the character's cell, and says where it ends.
+pub type Step = move(Direction) | link(Cell) | arrived | unreachable
 
 // `cells` are the ones that are entered, so they end with the goal and leave out the start.
-pub data Route { cells: List<Cell>, cost: Int }
+// `link_steps` has the positions in `cells` of those that are entered by a link, in order.
+pub data Route { cells: List<Cell>, cost: Int, link_steps: List<Size> = [] }
 
 // A tile's place in the order, and its row's handle on the shelf.
 data Seat { region: u32, rank: u32 where it < grids.max_tiles, row: u32 }
 
-// Each open tile has a row, which only covers its own region. It's empty if there's no way out.
-pub type Table { pub readonly grid: Grid, seats: List<Seat>, shelf: Shelf }
-  where seats.size == grid.costs.size
+// Each open tile has a row, which covers the network if its region is in that, and otherwise just
+// its region. It's empty if there's no way out. The rows of the links' starts are in `link_rows`,
+// in the order of the map's links, and are empty on the shelf.
+pub type Table {
+  pub readonly grid: Grid,
+  seats: List<Seat>,
+  shelf: Shelf,
+  network: Network,
+  link_rows: List<List<LinkRun>>,
+} where seats.size == grid.costs.size
   claim tells_reach(@grid, @seats)
   claim every tile, seat in @seats {
     seat.region == no_region or steers(@grid, @seats, @shelf, tile, seat.row)
   }
 
-// Makes a table whose rows have the sizes that `run_count` gives, and the runs that `read` copies
-// out. Both take a tile. Returns none unless each row has an allowed move for each destination.
+// Makes a table whose shelved rows have the sizes that `run_count` gives, and the runs that `read`
+// copies out. Both take a tile. Returns none unless each row has an allowed move for each
+// destination.
 fn Table.of(
   grid: Grid,
   order: Order,
+  take network: Network,
+  take of_links: List<List<LinkRun>>,
   run_count: fn(Size) -> Size,
   read: pure fn(Size, edit [Run]),
 ) -> Table? {
@@ -56,14 +70,29 @@ fn Table.of(
   // Rows are shelved in the order of their tiles, so that a character's next one is near its last.
   tiles = order.regions.flatten()
   shapes = tiles.map(tile => Shape {
-    run_count: u32(run_count(tile)),
-    rank_count: u32(order.region_size(tile)),
+    run_count: if grid.link_number(tile) is none { u32(run_count(tile)) } else { 0 },
+    rank_count: u32(network.rank_count(order, order.places[tile].region)),
     allowed: graph.allowed_moves(grid, tile),
   })
 
-  if shapes.any(shape => (shape.run_count == 0) != (shape.rank_count == 1)) { return none }
+  for row, tile in tiles {
+    shape = shapes[row]
+    is_usable = if grid.link_number(tile) is some(number) {
+      link_rows.is_usable(of_links[number], shape.allowed, shape.rank_count)
+    } else {
+      (shape.run_count == 0) == (order.region_size(tile) == 1)
+    }
+
+    if not is_usable { return none }
+  }
+
   (shelf, handles) = try Shelf.of(shapes, (row, edit out) => read(tiles[row], edit out))
-  var seats = order.places.map(place => Seat { region: place.region, rank: place.rank, row: 0 })
+  var seats = order.places.map(place => Seat {
+    region: place.region,
+    rank: u32(network.first_rank(place.region) + place.rank),
+    row: 0,
+  })
+
   prove every row, tile in tiles { steers_in(grid, order, shelf, tile, handles[row]) } by {
     held_row_steers(grid, order, shelf, tile, handles[row], shapes[row])
   }
@@ -82,21 +111,35 @@ fn Table.of(
   }
 
   proof seats_keep_the_order(grid, order, seats, shelf)
-  Table { grid, seats, shelf }
+  Table { grid, seats, shelf, network, link_rows: of_links }
 }
 
-// The time that this takes grows a little more slowly than the square of the tiles in a region.
+// The time that this takes grows a little more slowly than the square of the tiles in a region,
+// or in all the regions that links join.
 pub fn Table.build(take grid: Grid) -> Table {
   order = Order.of(grid)
-  built = parallel.map(order.regions, tiles => {
-    if tiles.size == 1 { return ([], []) }
-    region = graph.Graph.of_region(grid, tiles, order.places)
-    (rows.rows_of(region), region.tiles)
+  network = Network.of(grid, order)
+  var built = parallel.map(order.regions, tiles => {
+    if tiles.size == 1 or network.member(order.places[tiles[0]].region) is not none {
+      return ([], [])
+    }
+
+    rows_and_tiles(Graph.of_region(grid, tiles, order.places))
   })
 
+  // The network's rows are built together, and go in the place of its first member's.
+  if network.regions.first() is some(region) {
+    built[region] = rows_and_tiles(Graph.of_network(grid, order, network))
+  }
+
   var batches = List<Batch>(), found = List.filled(grid.costs.size, Found {})
-  for (region_batches, tiles) in take built {
-    for batch in take region_batches {
+  var of_links = List.filled(grid.links.size, List<LinkRun>())
+  for (graph_batches, tiles) in take built {
+    for batch in take graph_batches {
+      for (i, row) in batch.link_rows {
+        of_links[grid.link_number(tiles[batch.start + i]) else panic("a link starts there")] = row
+      }
+
       for i, handle in batch.handles {
         found[tiles[batch.start + i]] = Found {
           batch: u32(batches.size),
@@ -112,6 +155,8 @@ pub fn Table.build(take grid: Grid) -> Table {
   Table.of(
     grid,
     order,
+    network,
+    of_links,
     tile => found[tile].run_count,
     (tile, edit out) => {
       if not out.is_empty() {
@@ -119,6 +164,11 @@ pub fn Table.build(take grid: Grid) -> Table {
       }
     },
   ) else panic("a build gives each destination an allowed move")
+}
+
+fn rows_and_tiles(take regions: Graph) -> (List<Batch>, List<u32>) {
+  batches = rows.rows_of(regions)
+  (batches, take regions.tiles)
 }
 
 // Where a build has put a tile's row, if it has any runs.
@@ -136,17 +186,31 @@ pub inline fn Table.next_step(self, from: Cell, goal: Cell) -> Step {
   from_tile = @grid.tile_at(from) else return :unreachable
   goal_tile = @grid.tile_at(goal) else return :unreachable
   (here, there) = (@seats[from_tile], @seats[goal_tile])
-  if there.region == no_region or there.region != here.region { return :unreachable }
+  if not @leads(here.region, there.region) { return :unreachable }
   if from_tile == goal_tile { return :arrived }
-  :move(@shelf.look_up(here.row, there.rank))
+  @stored_step(from_tile, there.rank)
 }
 
-// Whether there's a route. This takes constant time, and reads no row.
+// Returns the move that a tile's row has for the destination with this rank.
+inline fn Table.stored_step(self, tile: Size, rank: Size) -> Step {
+  number = @grid.link_number(tile) else return :move(@shelf.look_up(@seats[tile].row, rank))
+  move = link_rows.look_up(@link_rows[number], rank)
+  if move == link_rows.by_link {
+    :link(@grid.links[number].end)
+  } else {
+    :move(Direction.all[move])
+  }
+}
+
+// Whether there's a route, which needn't mean that there's one back. This takes constant time, and
+// reads no row.
 pub fn Table.can_reach(self, from: Cell, goal: Cell) -> Bool {
   claim result == is_reachable(@grid, from, goal)
   claim never panics
 
-  @region_at(from) is some(region) and @region_at(goal) == region
+  from_tile = @grid.tile_at(from) else return false
+  goal_tile = @grid.tile_at(goal) else return false
+  @leads(@seats[from_tile].region, @seats[goal_tile].region)
 }
 
 // Whether each of these cells is where `next_step` leads from the one before.
@@ -173,41 +237,39 @@ pub fn Table.route(self, from: Cell, goal: Cell) -> Route? {
 
   claim terminates
 
-  var direction = match @next_step(from, goal) {
-    :move(first) => first
-    :arrived => return Route { cells: [], cost: 0 }
-    :unreachable => return none
-  }
+  var step = @next_step(from, goal)
+  if step is :unreachable { return none }
 
   goal_tile = goal.y * @grid.width + goal.x
   rank = @seats[goal_tile].rank
-  var cells = List<Cell>(), cost = 0, cell = from, tile = from.y * @grid.width + from.x
+  var cells = List<Cell>(), cost = 0, link_steps = List<Size>(), cell = from
   cells.reserve((goal.x - from.x).abs() + (goal.y - from.y).abs())
 
-  // Each pass is one straight stretch. Within it, the processor can guess where the next tiles are,
-  // and fetch their rows before it has this one's.
+  // Each pass is a link, or one straight stretch. Within that, the processor can guess where the
+  // next tiles are, and fetch their rows before it has this one's.
   while cells.size < @seats.size {
-    invariant @has_walked([from] + cells, from, cell, goal, cost)
-    invariant @grid.tile_at(cell) == tile and @next_step(cell, goal) == :move(direction)
-    decreases @seats.size - cells.size
-
-    spec size_before = cells.size
-    (heading, dx, dy, length) = (direction, direction.dx, direction.dy, direction.length)
-    offset = dy * @grid.width + dx
-    while direction == heading {
-      invariant @has_walked([from] + cells, from, cell, goal, cost)
-      invariant @grid.tile_at(cell) == tile and @next_step(cell, goal) == :move(direction)
-      invariant cells.size > size_before or cells.size == size_before and direction == heading
-      decreases if offset > 0 { @seats.size - tile } else { tile }
-
-      proof walks_on(self, [from] + cells, from, cell, direction, goal, cost)
-      spec walked = [from] + cells
-      (tile, cell) = (tile + offset, Cell { x: cell.x + dx, y: cell.y + dy })
-      cost += length * Int(@grid.costs[tile])
-      cells.push(cell)
-      prove [from] + cells == walked + [cell]
-      if tile == goal_tile { return Route { cells, cost } }
-      direction = @shelf.look_up(@seats[tile].row, rank)
+    match step {
+      :arrived => return Route { cells, cost, link_steps }
+      :unreachable => panic("a cheapest route takes no link that cuts it off from its goal")
+      :link(end) => {
+        link = @grid.link_at(cell) else panic("a link is only taken from its start")
+        link_steps.push(cells.size)
+        cells.push(end)
+        (cell, cost) = (end, cost + link.cost)
+        step = @next_step(cell, goal)
+      }
+      :move(heading) => {
+        (dx, dy, length) = (heading.dx, heading.dy, heading.length)
+        offset = dy * @grid.width + dx
+        var tile = cell.y * @grid.width + cell.x
+        while step == :move(heading) {
+          (tile, cell) = (tile + offset, Cell { x: cell.x + dx, y: cell.y + dy })
+          cost += length * Int(@grid.costs[tile])
+          cells.push(cell)
+          if tile == goal_tile { return Route { cells, cost, link_steps } }
+          step = @stored_step(tile, rank)
+        }
+      }
     }
   }
 
@@ -215,13 +277,14 @@ pub fn Table.route(self, from: Cell, goal: Cell) -> Route? {
 }
 
 // The number of runs in all the rows. Each takes four bytes when it's saved.
-pub fn Table.run_count(self) -> Size { @shelf.run_count() }
+pub fn Table.run_count(self) -> Size { @shelf.run_count() + @link_rows.sum(row => row.size) }
 
-fn Table.region_at(self, cell: Cell) -> u32? {
-  region = @seats[try @grid.tile_at(cell)].region
-  if region == no_region { none } else { region }
+// Whether the tiles of one region can reach those of another. Either may be `no_region`.
+inline fn Table.leads(self, from: u32, to: u32) -> Bool {
+  if from == to { to != no_region } else { @network.leads(from, to) }
 }
 
 fn Table.row_size(self, tile: Size) -> Size {
+  if @grid.link_number(tile) is some(number) { return @link_rows[number].size }
   if @seats[tile].region == no_region { 0 } else { @shelf.size_of(@seats[tile].row) }
 }

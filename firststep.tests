@@ -54,6 +54,85 @@ test "a route may be long, and turn all the way" {
   expect route?.cells.size == 9999 and route?.cost == 99_990
 }
 
+// A link between two cells of the top line.
+fn link(start: Int, end: Int, cost: Int) -> Link {
+  Link { start: at(start, 0), end: at(end, 0), cost }
+}
+
+fn linked_line(picture: Str, links: [Link]) -> Table {
+  Table.build(Grid.parse(picture, :four_way, links))
+}
+
+// Returns the steps from one cell of the top line to another, and what the route there costs.
+fn trip(paths: Table, from: Int, goal: Int) -> (List<Step>, Int) {
+  route = paths.route(at(from, 0), at(goal, 0)) else panic("there's no route")
+  cells = [at(from, 0)] + route.cells
+  (cells[..route.cells.size].map(cell => paths.next_step(cell, at(goal, 0))), route.cost)
+}
+
+test "stairs are two links, whose costs may differ" {
+  paths = linked_line("..#..", [link(1, 3, 25), link(3, 1, 40)])
+  expect trip(paths, 0, 4) == ([:move(:east), :link(at(3, 0)), :move(:east)], 45)
+  expect paths.route(at(0, 0), at(4, 0))
+    == Route { cells: [at(1, 0), at(3, 0), at(4, 0)], cost: 45, link_steps: [1] }
+  expect trip(paths, 4, 0) == ([:move(:west), :link(at(1, 0)), :move(:west)], 60)
+}
+
+test "a drop only goes one way" {
+  paths = linked_line("..#..", [link(1, 3, 25)])
+  expect trip(paths, 0, 4).1 == 45
+  expect paths.next_step(at(4, 0), at(3, 0)) == :move(:west)
+  (from, goal) = each((at(4, 0), at(0, 0)), (at(3, 0), at(1, 0)))
+  expect paths.next_step(from, goal) == :unreachable and paths.route(from, goal) is none
+  expect paths.can_reach(goal, from) and not paths.can_reach(from, goal)
+}
+
+test "a teleporter is taken where it's cheaper, and walked across where it isn't" {
+  paths = linked_line("........", [link(0, 6, 15)])
+  expect trip(paths, 1, 7) == ([:move(:west), :link(at(6, 0)), :move(:east)], 35)
+  expect trip(paths, 0, 5) == ([:link(at(6, 0)), :move(:west)], 25)
+  expect trip(paths, 0, 2) == ([:move(:east), :move(:east)], 20)
+  expect trip(paths, 6, 0) == (List.filled(6, Step.move(:west)), 60)
+  expect paths.next_step(at(0, 0), at(0, 0)) == :arrived
+}
+
+test "a link to the next tile is told apart from the step there" {
+  (cheap, dear) = (linked_line(".9", [link(0, 1, 89)]), linked_line(".9", [link(0, 1, 91)]))
+  expect cheap.next_step(at(0, 0), at(1, 0)) == :link(at(1, 0))
+  expect cheap.route(at(0, 0), at(1, 0)) == Route { cells: [at(1, 0)], cost: 89, link_steps: [0] }
+  expect dear.next_step(at(0, 0), at(1, 0)) == :move(:east)
+  expect dear.route(at(0, 0), at(1, 0)) == Route { cells: [at(1, 0)], cost: 90, link_steps: [] }
+}
+
+test "one tile may have nine moves" {
+  middle = at(1, 1)
+  paths = Table.build(Grid.parse("...#.\n".repeat(3), :eight_way, [
+    Link { start: middle, end: at(4, 1), cost: 5 },
+  ]))
+  for way in Direction.all {
+    expect paths.next_step(middle, middle.moved(way)) == :move(way)
+  }
+
+  expect paths.next_step(middle, at(4, 0)) == :link(at(4, 1))
+  expect paths.route(middle, at(4, 0))?.cost == 15
+  expect paths.route(at(0, 0), at(4, 2))
+    == Route { cells: [middle, at(4, 1), at(4, 2)], cost: 29, link_steps: [1] }
+}
+
+const islands = ".#.#.#."
+const ferries: List<Link> = [link(0, 2, 7), link(2, 4, 1_000_000), link(6, 4, 9)]
+
+fn expect_island_answers(paths: Table) {
+  expect trip(paths, 0, 4) == ([:link(at(2, 0)), :link(at(4, 0))], 1_000_007)
+  expect not paths.can_reach(at(0, 0), at(6, 0)) and not paths.can_reach(at(6, 0), at(0, 0))
+  for x in -1..8 { expect paths.can_reach(at(4, 0), at(x, 0)) == (x == 4) }
+  expect paths.run_count() == 3
+}
+
+test "links join islands, and what can't be reached adds no run" {
+  expect_island_answers(linked_line(islands, ferries))
+}
+
 // Follows the stored moves by the model's rules, and returns what they cost.
 fn walked_cost(paths: Table, from: Size, goal: Size) -> Int {
   var tile = from, total = 0
@@ -61,6 +140,11 @@ fn walked_cost(paths: Table, from: Size, goal: Size) -> Int {
     match paths.next_step(paths.grid.cell_at(tile), paths.grid.cell_at(goal)) {
       :move(direction) => {
         move = model.try_move(paths.grid, tile, Int(direction)) else panic("a forbidden move")
+        (tile, total) = (move.to, total + move.cost)
+      }
+      :link(end) => {
+        move = model.try_move(paths.grid, tile, model.by_link) else panic("no link starts here")
+        if paths.grid.cell_at(move.to) != end { panic("the link ends somewhere else") }
         (tile, total) = (move.to, total + move.cost)
       }
       :arrived => return if tile == goal { total } else { panic("it stopped short of its goal") }
@@ -71,9 +155,12 @@ fn walked_cost(paths: Table, from: Size, goal: Size) -> Int {
   panic("it's going in circles")
 }
 
+// Lists all the open tiles, in an order that agrees with each row's.
+fn destinations_of(grid: Grid) -> List<u32> { Order.of(grid).regions.flatten() }
+
 fn expect_every_rule(grid: Grid) {
   paths = Table.build(grid)
-  expect Table.from_bytes(paths.to_bytes()) == paths
+  if grid.links.is_empty() { expect Table.from_bytes(paths.to_bytes()) == paths }
   lowest = model.lowest_costs(grid)
   for from in 0..grid.costs.size {
     for goal in 0..grid.costs.size {
@@ -83,11 +170,9 @@ fn expect_every_rule(grid: Grid) {
     }
   }
 
-  for tiles in Order.of(grid).regions {
-    for from in tiles {
-      expect paths.row_size(from) == model.fewest_runs(grid, lowest, from, tiles)
-    }
-  }
+  tiles = destinations_of(grid)
+  fewest = tiles.map(from => model.fewest_runs(grid, lowest, from, tiles))
+  expect tiles.map(from => paths.row_size(from)) == fewest and paths.run_count() == fewest.sum()
 }
 
 test "every map of 3 by 3 walls and floors obeys the rules" {
@@ -104,29 +189,57 @@ test "random maps obey the rules" (width: Side, height: Side, movement: Movement
   expect_every_rule(model.random_grid(width, height, movement, edit rng))
 }
 
+test "every two links on a small map obey the rules" {
+  set_time_limit(120s)
+  (picture, costs) = (each(".#.#.", "..#..", ".2..."), each((10, 10), (20, 1), (1_000_000, 29)))
+  open_xs = List.filled_by(5, x => x).filter(x => picture[x] != '#')
+  pairs = open_xs.flat_map(start => open_xs.filter(end => end != start).map(end => (start, end)))
+  for (a, b) in pairs {
+    for (c, d) in pairs {
+      if a == c { continue }
+      expect_every_rule(Grid.parse(picture, :four_way, [link(a, b, costs.0), link(c, d, costs.1)]))
+    }
+  }
+}
+
+test "random maps with links obey the rules" (
+  width: Side,
+  height: Side,
+  movement: Movement,
+  seed: Int,
+) {
+  var rng = random.new(seed)
+  floors = model.random_floors(width, height, movement, edit rng)
+  expect_every_rule(model.with_random_links(floors, 1 << rng.between(0, 6), edit rng))
+}
+
 // Checks all that a table says about going from one open tile, against a search from there.
-fn expect_true_row(paths: Table, order: Order, from: Size) {
+fn expect_true_row(paths: Table, destinations: [u32], from: Size) {
   grid = paths.grid
   best = model.best_moves(grid, from)
   for goal, moves in best {
     match paths.next_step(grid.cell_at(from), grid.cell_at(goal)) {
       :move(direction) => expect goal != from and (moves >> Int(direction)) & 1 == 1
+      :link(end) => expect goal != from
+        and (moves >> model.by_link) & 1 == 1
+        and paths.grid.tile_at(end) == model.try_move(grid, from, model.by_link)?.to
       :arrived => expect goal == from
       :unreachable => expect moves == 0
     }
   }
 
-  destinations = order.regions[order.places[from].region]
   expect paths.row_size(from)
     == model.fewest_runs_by(from, destinations, (to, direction) => (best[to] >> direction) & 1 == 1)
 }
 
-// Checks the row of every `interval`th open tile, and returns the table.
+// Checks the row of every `interval`th open tile and of each link's start, and returns the table.
 fn checked_table(grid: Grid, interval: Size) -> Table {
-  (paths, order) = (Table.build(grid), Order.of(grid))
-  expect Table.from_bytes(paths.to_bytes()) == paths
-  for i, tile in order.regions.flatten() {
-    if i % interval == 0 { expect_true_row(paths, order, tile) }
+  (paths, tiles) = (Table.build(grid), destinations_of(grid))
+  if grid.links.is_empty() { expect Table.from_bytes(paths.to_bytes()) == paths }
+  for i, tile in tiles {
+    if i % interval == 0 or grid.link_number(tile) is not none {
+      expect_true_row(paths, tiles, tile)
+    }
   }
 
   paths
@@ -151,6 +264,21 @@ test "rows are right in a region that takes several jobs and pages" {
   expect checked_table(grid, 401).shelf is :paged(_)
 }
 
+test "rows are right on linked floors that take several jobs and pages" {
+  set_time_limit(120s)
+
+  // The wall leaves one floor that's larger than a job, and one that's smaller.
+  var rng = random.new(each(1, 2))
+  costs = List.filled_by(110 * 100, tile => u8(Int(tile % 110 != 80 and rng.chance(0.85))))
+  grid = model.with_random_links(Grid.new(110, 100, costs, :eight_way), 12, edit rng)
+  order = Order.of(grid)
+  sizes = Network.of(grid, order).regions.map(region => order.regions[region].size)
+  expect sizes.size > 1
+    and sizes.sum() > shelf.page_size
+    and sizes.any(size => size > rows.Limits {}.job)
+  expect checked_table(grid, 701).shelf is :paged(_)
+}
+
 test "rows are right in a corridor that's too long to be worth paging" {
   set_time_limit(120s)
   grid = Grid.new(45_000, 1, List.filled_by(45_000, x => u8(1 + x % 9)), :eight_way)
@@ -169,17 +297,26 @@ fn plain_route(paths: Table, from: Cell, goal: Cell) -> Route? {
         cell = cell.moved(direction)
         route.cells.push(cell)
       }
+      :link(end) => {
+        route.cost += (paths.grid.link_at(cell) else panic("no link starts here")).cost
+        route.link_steps.push(route.cells.size)
+        cell = end
+        route.cells.push(cell)
+      }
     }
   }
 }
 
 test "a route is the plain version's" (width: Side, height: Side, movement: Movement, seed: Int) {
   var rng = random.new(seed)
-  paths = Table.build(model.random_grid(width, height, movement, edit rng))
-  for _ in 0..100 {
-    from = at(rng.between(-1, width), rng.between(-1, height))
-    goal = at(rng.between(-1, width), rng.between(-1, height))
-    expect paths.route(from, goal) == plain_route(paths, from, goal)
+  grid = model.random_grid(width, height, movement, edit rng)
+  for link_count in [0, 8] {
+    paths = Table.build(model.with_random_links(grid, link_count, edit rng))
+    for _ in 0..100 {
+      from = at(rng.between(-1, width), rng.between(-1, height))
+      goal = at(rng.between(-1, width), rng.between(-1, height))
+      expect paths.route(from, goal) == plain_route(paths, from, goal)
+    }
   }
 }
 

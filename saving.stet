@@ -99,6 +99,8 @@ fn read_table(bytes: [u8], start: Size, checksum: u32) -> Table {
   Table.of(
     grid,
     order,
+    Network.of(grid, order),
+    [],
     tile => (bounds[tile + 1] - bounds[tile]) / 4 - 1,
     (tile, edit row) => read_runs(rest[bounds[tile] + 4..bounds[tile + 1]], edit row),
   ) else fail BadBytes.damaged

@@ -76,6 +76,7 @@ spec fn is_settled(paths: Table, costs: [Int], cell: Cell, goal: Cell) -> Bool {
   match paths.next_step(cell, goal) {
     :unreachable => true
     :arrived => here == 0
+    :link(_) => false
     :move(stored) => here >= 0 and every direction: Direction {
       if walks.is_allowed(paths.grid, cell, direction) {
         next = Cell { x: cell.x + direction.dx, y: cell.y + direction.dy }
@@ -95,6 +96,7 @@ fn check_cell(paths: Table, costs: [Int], cell: Cell, goal: Cell) -> Bool {
   match paths.next_step(cell, goal) {
     :unreachable => true
     :arrived => here == 0
+    :link(_) => false
     :move(stored) => here >= 0 and Direction.all.all(direction => {
       step = grid.step_cost(cell, direction) else return true
       total = step + costs[(cell.y + direction.dy) * grid.width + cell.x + direction.dx]

@@ -22,6 +22,7 @@ fn time_steps(paths: Table, open_cells: [Cell]) -> F64 {
     for edit monster in monsters {
       match paths.next_step(monster.cell, monster.goal) {
         :move(direction) => monster.cell = monster.cell.moved(direction)
+        :link(end) => monster.cell = end
         :arrived | :unreachable => monster.goal = open_cells[rng.below(open_cells.size)]
       }
     }

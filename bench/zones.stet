@@ -44,6 +44,7 @@ fn Zone.move_players(edit self, edit players: [Walker]) {
   for edit player in players {
     match @paths.next_step(player.cell, player.goal) {
       :move(direction) => player.cell = player.cell.moved(direction)
+      :link(end) => player.cell = end
       :arrived | :unreachable => player.goal = @any_open_cell()
     }
   }
@@ -54,6 +55,7 @@ fn Zone.move_monsters(edit self, edit monsters: [Monster], players: [Walker]) {
     goal = if monster.player is some(player) { players[player].cell } else { monster.goal }
     match @paths.next_step(monster.cell, goal) {
       :move(direction) => monster.cell = monster.cell.moved(direction)
+      :link(end) => monster.cell = end
       :arrived | :unreachable => {
         if monster.player is none {
           monster.goal = @any_goal()

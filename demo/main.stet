@@ -19,16 +19,20 @@ data Monster { name: Text, cell: Cell, steps: Int = 0 }
 // Moves a monster by one step, and returns whether it's still chasing.
 fn chase(edit monster: Monster, player: Cell, paths: Table) -> Bool {
   match paths.next_step(monster.cell, player) {
-    :move(direction) => {
-      monster.cell = monster.cell.moved(direction)
-      monster.steps += 1
-      return true
+    :move(direction) => monster.cell = monster.cell.moved(direction)
+    :link(end) => monster.cell = end
+    :arrived => {
+      Console.print("The {monster.name} catches the player in {monster.steps} steps.")
+      return false
     }
-    :arrived => Console.print("The {monster.name} catches the player in {monster.steps} steps.")
-    :unreachable => Console.print("The {monster.name} is walled in, and stays where it is.")
+    :unreachable => {
+      Console.print("The {monster.name} is walled in, and stays where it is.")
+      return false
+    }
   }
 
-  false
+  monster.steps += 1
+  true
 }
 
 fn main() {
