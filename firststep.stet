@@ -86,7 +86,10 @@ fn Table.of(
     if not is_usable { return none }
   }
 
-  (shelf, handles) = try Shelf.of(shapes, (row, edit out) => read(tiles[row], edit out))
+  (shelf, handles) = try Shelf.of(shapes, (row, edit out) => {
+    if not out.is_empty() { read(tiles[row], edit out) }
+  })
+
   var seats = order.places.map(place => Seat {
     region: place.region,
     rank: u32(network.first_rank(place.region) + place.rank),
@@ -158,11 +161,7 @@ pub fn Table.build(take grid: Grid) -> Table {
     network,
     of_links,
     tile => found[tile].run_count,
-    (tile, edit out) => {
-      if not out.is_empty() {
-        batches[found[tile].batch].shelf.read(found[tile].handle, edit out)
-      }
-    },
+    (tile, edit out) => batches[found[tile].batch].shelf.read(found[tile].handle, edit out),
   ) else panic("a build gives each destination an allowed move")
 }
 

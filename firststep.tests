@@ -160,7 +160,7 @@ fn destinations_of(grid: Grid) -> List<u32> { Order.of(grid).regions.flatten() }
 
 fn expect_every_rule(grid: Grid) {
   paths = Table.build(grid)
-  if grid.links.is_empty() { expect Table.from_bytes(paths.to_bytes()) == paths }
+  expect Table.from_bytes(paths.to_bytes()) == paths
   lowest = model.lowest_costs(grid)
   for from in 0..grid.costs.size {
     for goal in 0..grid.costs.size {
@@ -235,7 +235,7 @@ fn expect_true_row(paths: Table, destinations: [u32], from: Size) {
 // Checks the row of every `interval`th open tile and of each link's start, and returns the table.
 fn checked_table(grid: Grid, interval: Size) -> Table {
   (paths, tiles) = (Table.build(grid), destinations_of(grid))
-  if grid.links.is_empty() { expect Table.from_bytes(paths.to_bytes()) == paths }
+  expect Table.from_bytes(paths.to_bytes()) == paths
   for i, tile in tiles {
     if i % interval == 0 or grid.link_number(tile) is not none {
       expect_true_row(paths, tiles, tile)
@@ -353,7 +353,7 @@ test "a table loads unchanged when a side of its map takes more than 16 bits" {
   expect Table.from_bytes(paths.to_bytes()) == paths
 }
 
-// If this fails, tables that were saved before would steer wrongly, so raise `format_version`.
+// If this fails, tables that were saved before would steer wrongly, so raise the format's versions.
 test "the order of destinations is the one that saved tables assume" {
   grid = Grid.parse(".....#\n.##...\n...#..\n#....#\n..#...", :eight_way)
   expect Order.of(grid).regions
@@ -427,4 +427,112 @@ test "a forged table that loads never steps into a wall" (position: u8, value: u
 test "a huge size in the header is refused before anything is allocated" {
   side: List<u8> = each([0xff, 0xff, 0xff, 0xff], [0, 0x40, 0, 0])
   expect Table.from_bytes(with_checksum(concat(["1STP", [1, 8], side, side]))) fails :damaged
+}
+
+test "a table is saved and loaded with its links, however they were listed" {
+  bytes = linked_line(islands, ferries).to_bytes()
+  paths = Table.from_bytes(bytes)
+  expect_island_answers(paths)
+  expect paths.grid.link_at(at(6, 0)) == link(6, 4, 9)
+  expect linked_line(islands, ferries.reversed()).to_bytes() == bytes
+}
+
+test "shuffling a map's links changes no saved byte" (
+  width: Side,
+  height: Side,
+  movement: Movement,
+  seed: Int,
+) {
+  var rng = random.new(seed)
+  grid =
+    model.with_random_links(model.random_floors(width, height, movement, edit rng), 12, edit rng)
+  var links = copy grid.links
+  rng.shuffle(edit links)
+  shuffled = Grid.new(width, height, grid.costs, movement, links)
+  expect Table.build(shuffled).to_bytes() == Table.build(grid).to_bytes()
+}
+
+test "a table with links is refused if it's cut short, or any one byte is changed" {
+  bytes = linked_line(islands, ferries).to_bytes()
+  expect Table.from_bytes(concat([bytes, [0]])) fails :damaged
+  for size in 4..bytes.size { expect Table.from_bytes(bytes[..size]) fails :damaged }
+  for i in 0..bytes.size {
+    for number in 0..256 {
+      value = u8(number)
+      var changed = copy bytes
+      changed[i] = value
+      if changed == bytes { continue }
+      match i {
+        0..=3 => expect Table.from_bytes(changed) fails :not_a_table
+        4 if value != 1 => expect Table.from_bytes(changed) fails :other_version(value)
+        else => expect Table.from_bytes(changed) fails :damaged
+      }
+    }
+  }
+}
+
+fn words(numbers: [u32]) -> List<u8> { numbers.flat_map(number => number.le_bytes()) }
+
+test "a table that was saved before there were links still loads, and is still saved that way" {
+  rows = words([1, 1, 1, 3, 0, 1, 1, 1, 3])
+  bytes = concat(["1STP", [1, 4], words([5, 1]), [1, 1, 0, 1, 1], rows, [0xf6, 0x04, 0xd0, 0x8c]])
+  expect Table.from_bytes(bytes).next_step(at(0, 0), at(1, 0)) == :move(:east)
+  expect table_of("..#..", :four_way).to_bytes() == bytes
+}
+
+// The bytes of a table for "..#..", with any links, any row for (1, 0) and a correct checksum.
+fn drop_bytes(links: [u32], row: [u32]) -> List<u8> {
+  rows = concat([words([1, 1, u32(row.size)]), words(row), words([0, 1, 1, 1, 3])])
+  with_checksum(concat(["1STP", [2, 4], words([5, 1]), [1, 1, 0, 1, 1], words(links), rows]))
+}
+
+// If this fails, tables that were saved before would steer wrongly, so raise `version_with_links`.
+test "the saved format with links, worked by hand" {
+  // The link's start goes west from rank 0, and takes the link from rank 2.
+  expect linked_line("..#..", [link(1, 3, 25)]).to_bytes()
+    == drop_bytes([1, 1, 3, 25], [0b0011, 0b10_1000])
+}
+
+test "a correct checksum doesn't excuse bad links, or a link's row that can't be used" {
+  (links, row) = ([u32(1), 1, 3, 25].list(), [u32(0b0011), 0b10_1000].list())
+  bad_links: List<List<u32>> = [
+    [1, 1, 2, 25],
+    [1, 1, 5, 25],
+    [1, 1, 3, 0],
+    [2, 1, 3, 25, 1, 4, 25],
+    [0xffff_ffff],
+  ]
+  for bad in bad_links { expect Table.from_bytes(drop_bytes(bad, row)) fails :damaged }
+  bad_rows: List<List<u32>> = [
+    [],
+    [0b1_1000],
+    [0b0001],
+    [0b1001],
+    [0b0011, 0b1000],
+    [0b0011, 0b100_1000],
+  ]
+  for bad in bad_rows {
+    expect Table.from_bytes(drop_bytes(links, bad)) fails :damaged
+  }
+
+  no_width = concat(["1STP", [2, 4], words([0, 1]), words(links)])
+  expect Table.from_bytes(with_checksum(no_width)) fails :damaged
+}
+
+test "a forged table that loads only takes the links that its map has" (position: u8, value: u8) {
+  bytes = linked_line("..#..", [link(1, 3, 25), link(4, 0, 5)]).to_bytes()
+  var forged = copy bytes[..bytes.size - 4]
+  forged[Int(position) % forged.size] = value
+  paths = Table.from_bytes(with_checksum(forged)) catch _ { return }
+  grid = paths.grid
+  for from in 0..grid.costs.size {
+    for goal in 0..grid.costs.size {
+      match paths.next_step(grid.cell_at(from), grid.cell_at(goal)) {
+        :move(direction) => expect model.try_move(grid, from, Int(direction)) is not none
+        :link(end) => expect model.try_move(grid, from, model.by_link) is some(move)
+          and grid.cell_at(move.to) == end
+        :arrived | :unreachable => {}
+      }
+    }
+  }
 }
