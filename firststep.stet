@@ -135,23 +135,23 @@ pub fn Table.build(take grid: Grid) -> Table {
     built[region] = rows_and_tiles(Graph.of_network(grid, order, network))
   }
 
-  var batches = List<Batch>(), found = List.filled(grid.costs.size, Found {})
+  var shelves = List<Shelf>(), found = List.filled(grid.costs.size, Found {})
   var of_links = List.filled(grid.links.size, List<LinkRun>())
-  for (graph_batches, tiles) in take built {
-    for batch in take graph_batches {
+  for (batches, tiles) in take built {
+    for batch in take batches {
       for (i, row) in batch.link_rows {
         of_links[grid.link_number(tiles[batch.start + i]) else panic("a link starts there")] = row
       }
 
       for i, handle in batch.handles {
         found[tiles[batch.start + i]] = Found {
-          batch: u32(batches.size),
+          shelf: u32(shelves.size),
           handle,
           run_count: batch.shapes[i].run_count,
         }
       }
 
-      batches.push(batch)
+      shelves.push(take batch.shelf)
     }
   }
 
@@ -161,7 +161,7 @@ pub fn Table.build(take grid: Grid) -> Table {
     network,
     of_links,
     tile => found[tile].run_count,
-    (tile, edit out) => batches[found[tile].batch].shelf.read(found[tile].handle, edit out),
+    (tile, edit out) => shelves[found[tile].shelf].read(found[tile].handle, edit out),
   ) else panic("a build gives each destination an allowed move")
 }
 
@@ -171,7 +171,7 @@ fn rows_and_tiles(take regions: Graph) -> (List<Batch>, List<u32>) {
 }
 
 // Where a build has put a tile's row, if it has any runs.
-data Found { batch: u32 = 0, handle: u32 = 0, run_count: u32 = 0 }
+data Found { shelf: u32 = 0, handle: u32 = 0, run_count: u32 = 0 }
 
 // Returns the first move of a cheapest route. No route starts or ends in a wall or off the map.
 pub inline fn Table.next_step(self, from: Cell, goal: Cell) -> Step {

@@ -26,6 +26,12 @@ pub type Survey<T> {
 }
 
 pub fn Survey.of<T: Cost>(graph: Graph) -> Survey<T> {
+  // A map may have very many small regions without links, and those mustn't pay to share out work.
+  if graph.jumps.is_empty() {
+    atlases = graph.regions.map(region => Atlas<T>.of(region.nodes, region.whole))
+    return Survey { graph, between: Matrix<T>.new(0, 0), atlases }
+  }
+
   atlases = parallel.map(graph.regions, region => Atlas<T>.of(region.nodes, region.whole))
   Survey { graph, between: costs_between(graph, atlases), atlases }
 }
