@@ -44,7 +44,7 @@ pub spec fn serves(row: [Run], stretches: [Stretch], choices: [MoveSet]) -> Bool
   }
 }
 
-spec fn is_in_stretch(stretches: [Stretch], i: Int, rank: Int) -> Bool {
+pub spec fn is_in_stretch(stretches: [Stretch], i: Int, rank: Int) -> Bool {
   0 <= i < stretches.size
     and stretches[i].start <= rank
     and (i == stretches.size - 1 or rank < stretches[i + 1].start)

@@ -16,7 +16,7 @@ import ./link_rows { LinkRun }
 import ./network as networks { Network }
 import ./order as orders { Order, no_region }
 import ./rows { Batch }
-import ./runs { Run }
+import ./runs { Rank, Run }
 import ./shelf { Shape, Shelf }
 import ./walks { is_allowed, is_reachable }
 
@@ -34,7 +34,7 @@ pub type Step = move(Direction) | link(Cell) | arrived | unreachable
 
 // `cells` are the ones that are entered, so they end with the goal and leave out the start.
 // `link_steps` has the positions in `cells` of those that are entered by a link, in order.
-pub data Route { cells: List<Cell>, cost: Int, link_steps: List<Size> = [] }
+pub data Route { cells: List<Cell>, cost: Int, link_steps: List<Int> = [] }
 
 // A tile's place in the order, and its row's handle on the shelf.
 data Seat { region: u32, rank: u32 where it < grids.max_tiles, row: u32 }
@@ -49,9 +49,12 @@ pub type Table {
   network: Network,
   link_rows: List<List<LinkRun>>,
 } where seats.size == grid.costs.size
-  claim tells_reach(@grid, @seats)
+  claim tells_reach(@grid, @seats, @network)
   claim every tile, seat in @seats {
-    seat.region == no_region or steers(@grid, @seats, @shelf, tile, seat.row)
+    seat.region == no_region or steers(@grid, @seats, @shelf, @network, tile, seat.row)
+  }
+  claim @link_rows.size == @grid.links.size and every number, link in @grid.links {
+    steers_from_link(@grid, link.start, @link_rows[number])
   }
 
 // Makes a table whose shelved rows have the sizes that `run_count` gives, and the runs that `read`
@@ -66,6 +69,9 @@ fn Table.of(
   read: pure fn(Size, edit [Run]),
 ) -> Table? {
   proved require order.lists_tiles_of(grid) and order.tells_reach_in(grid)
+  proved require network.tells_reach_in(grid, order) and network.ranks_tiles_of(order)
+
+  if not are_usable(grid, order, network, of_links) { return none }
 
   // Rows are shelved in the order of their tiles, so that a character's next one is near its last.
   tiles = order.regions.flatten()
@@ -76,14 +82,8 @@ fn Table.of(
   })
 
   for row, tile in tiles {
-    shape = shapes[row]
-    is_usable = if grid.link_number(tile) is some(number) {
-      link_rows.is_usable(of_links[number], shape.allowed, shape.rank_count)
-    } else {
-      (shape.run_count == 0) == (order.region_size(tile) == 1)
-    }
-
-    if not is_usable { return none }
+    if grid.link_number(tile) is not none { continue }
+    if (shapes[row].run_count == 0) != (order.region_size(tile) == 1) { return none }
   }
 
   (shelf, handles) = try Shelf.of(shapes, (row, edit out) => {
@@ -96,25 +96,51 @@ fn Table.of(
     row: 0,
   })
 
-  prove every row, tile in tiles { steers_in(grid, order, shelf, tile, handles[row]) } by {
-    held_row_steers(grid, order, shelf, tile, handles[row], shapes[row])
+  prove every row, tile in tiles { steers_in(grid, order, shelf, network, tile, handles[row]) } by {
+    held_row_steers(grid, order, shelf, network, tile, handles[row], shapes[row])
   }
 
   for row, tile in tiles {
-    invariant are_placed_as(seats, order)
-    invariant every done in tiles[..row] { steers_in(grid, order, shelf, done, seats[done].row) }
+    invariant are_placed_as(seats, order, network)
+    invariant every done in tiles[..row] {
+      steers_in(grid, order, shelf, network, done, seats[done].row)
+    }
 
     seats[tile].row = handles[row]
   }
 
   prove every tile, place in order.places {
-    place.region == no_region or steers_in(grid, order, shelf, tile, seats[tile].row)
+    place.region == no_region or steers_in(grid, order, shelf, network, tile, seats[tile].row)
   } by {
     if place.region != no_region { is_in_flattened(order.regions, place.region, place.rank) }
   }
 
-  proof seats_keep_the_order(grid, order, seats, shelf)
+  proof seats_keep_the_order(grid, order, seats, shelf, network)
   Table { grid, seats, shelf, network, link_rows: of_links }
+}
+
+// Whether each link's start has a row, with an allowed move for each destination.
+fn are_usable(grid: Grid, order: Order, network: Network, of_links: [List<LinkRun>]) -> Bool {
+  claim if result {
+    of_links.size == grid.links.size
+      and every number, link in grid.links { steers_from_link(grid, link.start, of_links[number]) }
+  }
+
+  if of_links.size != grid.links.size { return false }
+  for number, link in grid.links {
+    invariant every done in 0..number {
+      steers_from_link(grid, grid.links[done].start, of_links[done])
+    }
+
+    tile = grid.tile_at(link.start) else panic("a link starts on the map")
+    prove grid.cell_at(tile) == link.start
+    rank_count = network.rank_count(order, order.places[tile].region)
+    if not link_rows.is_usable(of_links[number], graph.allowed_moves(grid, tile), rank_count) {
+      return false
+    }
+  }
+
+  true
 }
 
 // The time that this takes grows a little more slowly than the square of the tiles in a region,
@@ -178,6 +204,7 @@ pub inline fn Table.next_step(self, from: Cell, goal: Cell) -> Step {
   claim (result is :unreachable) == not @can_reach(from, goal)
   claim (result is :arrived) == (from == goal and @can_reach(from, goal))
   claim if result is :move(direction) { is_allowed(@grid, from, direction) }
+  claim if result is :link(end) { walks.is_link(@grid, from, end) }
   claim never allocates
   claim never panics
   claim terminates
@@ -185,13 +212,20 @@ pub inline fn Table.next_step(self, from: Cell, goal: Cell) -> Step {
   from_tile = @grid.tile_at(from) else return :unreachable
   goal_tile = @grid.tile_at(goal) else return :unreachable
   (here, there) = (@seats[from_tile], @seats[goal_tile])
-  if not @leads(here.region, there.region) { return :unreachable }
+  if not @network.leads(here.region, there.region) { return :unreachable }
   if from_tile == goal_tile { return :arrived }
   @stored_step(from_tile, there.rank)
 }
 
 // Returns the move that a tile's row has for the destination with this rank.
-inline fn Table.stored_step(self, tile: Size, rank: Size) -> Step {
+inline fn Table.stored_step(self, tile: Size, rank: Rank) -> Step {
+  proved require tile < @seats.size and @seats[tile].region != no_region
+  proved require @grid.link_number(tile) is not none or @shelf.can_look_up(@seats[tile].row, rank)
+  claim result is :move(_) | :link(_)
+  claim if result is :move(direction) { is_allowed(@grid, @grid.cell_at(tile), direction) }
+  claim if result is :link(end) { walks.is_link(@grid, @grid.cell_at(tile), end) }
+  claim never panics
+
   number = @grid.link_number(tile) else return :move(@shelf.look_up(@seats[tile].row, rank))
   move = link_rows.look_up(@link_rows[number], rank)
   if move == link_rows.by_link {
@@ -209,14 +243,25 @@ pub fn Table.can_reach(self, from: Cell, goal: Cell) -> Bool {
 
   from_tile = @grid.tile_at(from) else return false
   goal_tile = @grid.tile_at(goal) else return false
-  @leads(@seats[from_tile].region, @seats[goal_tile].region)
+  @network.leads(@seats[from_tile].region, @seats[goal_tile].region)
 }
 
-// Whether each of these cells is where `next_step` leads from the one before.
-pub spec fn Table.follows_moves(self, cells: [Cell], goal: Cell) -> Bool {
+// Whether each of these cells is where `next_step` leads from the one before, and `link_steps`
+// says which of those steps are links.
+pub spec fn Table.follows_moves(self, cells: [Cell], goal: Cell, link_steps: [Int]) -> Bool {
   every i in 1..cells.size {
-    @next_step(cells[i - 1], goal) is :move(direction)
-      and is_moved(cells[i - 1], direction, cells[i])
+    match @next_step(cells[i - 1], goal) {
+      :move(direction) => is_moved(cells[i - 1], direction, cells[i]) and not link_steps.has(i - 1)
+      :link(end) => cells[i] == end and link_steps.has(i - 1)
+      :arrived | :unreachable => false
+    }
+  }
+}
+
+// Whether these ascend, and each is the position of one of a walk's steps.
+pub spec fn are_steps_of(steps: [Int], cells: [Cell]) -> Bool {
+  every i, step in steps {
+    0 <= step < cells.size - 1 and every j in 0..i { steps[j] < step }
   }
 }
 
@@ -229,9 +274,10 @@ pub fn Table.route(self, from: Cell, goal: Cell) -> Route? {
   claim (result is not none) == is_reachable(@grid, from, goal)
   claim if result is some(route) {
     walk = [from] + route.cells
-    walks.leads(@grid, walk, from, goal)
-      and route.cost == walks.cost_of_walk(@grid, walk)
-      and @follows_moves(walk, goal)
+    walks.leads(@grid, walk, from, goal, route.link_steps)
+      and route.cost == walks.cost_of_walk(@grid, walk, route.link_steps)
+      and @follows_moves(walk, goal, route.link_steps)
+      and are_steps_of(route.link_steps, walk)
   }
 
   claim terminates
@@ -241,19 +287,27 @@ pub fn Table.route(self, from: Cell, goal: Cell) -> Route? {
 
   goal_tile = goal.y * @grid.width + goal.x
   rank = @seats[goal_tile].rank
-  var cells = List<Cell>(), cost = 0, link_steps = List<Size>(), cell = from
+  var cells = List<Cell>(), cost = 0, link_steps = List<Int>(), cell = from
   cells.reserve((goal.x - from.x).abs() + (goal.y - from.y).abs())
 
   // Each pass is a link, or one straight stretch. Within that, the processor can guess where the
   // next tiles are, and fetch their rows before it has this one's.
   while cells.size < @seats.size {
+    invariant @has_walked([from] + cells, link_steps, from, cell, goal, cost)
+    invariant @next_step(cell, goal) == step
+    decreases @seats.size - cells.size
+
+    spec size_before = cells.size
     match step {
       :arrived => return Route { cells, cost, link_steps }
       :unreachable => panic("a cheapest route takes no link that cuts it off from its goal")
       :link(end) => {
         link = @grid.link_at(cell) else panic("a link is only taken from its start")
+        proof links_on(self, [from] + cells, link_steps, from, link, goal, cost)
+        spec walked = [from] + cells
         link_steps.push(cells.size)
         cells.push(end)
+        prove [from] + cells == walked + [end]
         (cell, cost) = (end, cost + link.cost)
         step = @next_step(cell, goal)
       }
@@ -262,9 +316,17 @@ pub fn Table.route(self, from: Cell, goal: Cell) -> Route? {
         offset = dy * @grid.width + dx
         var tile = cell.y * @grid.width + cell.x
         while step == :move(heading) {
+          invariant @has_walked([from] + cells, link_steps, from, cell, goal, cost)
+          invariant @grid.tile_at(cell) == tile and @next_step(cell, goal) == step
+          invariant cells.size > size_before or cells.size == size_before and step == :move(heading)
+          decreases if offset > 0 { @seats.size - tile } else { tile }
+
+          proof walks_on(self, [from] + cells, link_steps, from, cell, heading, goal, cost)
+          spec walked = [from] + cells
           (tile, cell) = (tile + offset, Cell { x: cell.x + dx, y: cell.y + dy })
           cost += length * Int(@grid.costs[tile])
           cells.push(cell)
+          prove [from] + cells == walked + [cell]
           if tile == goal_tile { return Route { cells, cost, link_steps } }
           step = @stored_step(tile, rank)
         }
@@ -277,11 +339,6 @@ pub fn Table.route(self, from: Cell, goal: Cell) -> Route? {
 
 // The number of runs in all the rows. Each takes four bytes when it's saved.
 pub fn Table.run_count(self) -> Size { @shelf.run_count() + @link_rows.sum(row => row.size) }
-
-// Whether the tiles of one region can reach those of another. Either may be `no_region`.
-inline fn Table.leads(self, from: u32, to: u32) -> Bool {
-  if from == to { to != no_region } else { @network.leads(from, to) }
-}
 
 fn Table.row_size(self, tile: Size) -> Size {
   if @grid.link_number(tile) is some(number) { return @link_rows[number].size }

@@ -1,5 +1,7 @@
 // A fixed tile map, and the rules for moving on it.
 
+part proofs/grid
+
 import ./walks
 
 // A destination's number has to fit in the 29 bits that a packed run has for it.
@@ -97,6 +99,7 @@ pub type Grid {
   // For each tile, the position in `links` of the one that starts there. It's empty if none do.
   link_numbers: List<u16> = [],
 } where costs.size == width * height and costs.size <= max_tiles
+  claim are_numbered(@width, @height, @costs, @links, @link_numbers)
 
 Grid is Equal
 
@@ -117,8 +120,20 @@ pub fn Grid.new(
 }
 
 fn Grid.with_links(take self, links: [Link]) -> Grid fails BadGrid {
+  claim succeeds
+    == (links.size <= 1000 and every i, link in links {
+      walks.is_sound_link(self, link) and every j in 0..i { links[j].start != link.start }
+    })
+
+  claim if succeeds {
+    result.links.all(link => links.has(link)) and links.all(link => result.links.has(link))
+  }
+
   var link_numbers = List.filled(@costs.size, no_link)
   for index, link in links {
+    invariant index <= max_links
+      and are_numbered(@width, @height, @costs, links[..index], link_numbers)
+
     if index == max_links { fail BadGrid.too_many_links }
     if @fault_of(link) is some(fault) { fail BadGrid.bad_link(BadLink { index, link, fault }) }
     tile = link.start.y * @width + link.start.x
@@ -130,8 +145,28 @@ fn Grid.with_links(take self, links: [Link]) -> Grid fails BadGrid {
   }
 
   var sorted = List<Link>()
+  spec listed = link_numbers
   for tile in 0..link_numbers.size {
+    invariant sorted.size <= max_links
+    invariant every later in tile..listed.size { link_numbers[later] == listed[later] }
+    invariant every done in 0..tile {
+      if listed[done] == no_link {
+        link_numbers[done] == no_link
+      } else {
+        link_numbers[done] < sorted.size and sorted[link_numbers[done]] == links[listed[done]]
+      }
+    }
+
+    invariant every number, link in sorted {
+      start = open_tile(@width, @height, @costs, link.start)
+      0 <= start < tile
+        and listed[start] != no_link
+        and link_numbers[start] == number
+        and link == links[listed[start]]
+    }
+
     if link_numbers[tile] == no_link { continue }
+    if sorted.size == links.size { panic("each link has one start") }
     sorted.push(links[link_numbers[tile]])
     link_numbers[tile] = u16(sorted.size - 1)
   }
@@ -193,10 +228,24 @@ pub fn Grid.is_open(self, cell: Cell) -> Bool {
 }
 
 // Returns the link that starts at a cell, if there is one.
-pub fn Grid.link_at(self, cell: Cell) -> Link? { @links[try @link_number(try @tile_at(cell))] }
+pub fn Grid.link_at(self, cell: Cell) -> Link? {
+  claim result == walks.link_from(self, cell)
+
+  proof links_are_sound(self)
+  tile = try @tile_at(cell)
+  prove @cell_at(tile) == cell
+  @links[try @link_number(tile)]
+}
 
 // Returns the position in `links` of the one that starts at a tile.
 pub inline fn Grid.link_number(self, tile: Size) -> Size? {
+  claim if result is some(number) { number < @links.size }
+  claim if tile < @costs.size {
+    walks.link_from(self, @cell_at(tile))
+      == if result is some(number) { @links[number] } else { none }
+  }
+
+  proof if tile < @costs.size { numbers_find_links(self, tile) }
   number = try @link_numbers.get(tile)
   if number == no_link { none } else { number }
 }

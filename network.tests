@@ -30,7 +30,6 @@ test "one region leads to another exactly when the model has a route" (
   (network, lowest) = (Network.of(grid, order), model.lowest_costs(grid))
   for from, here in order.places {
     for goal, there in order.places {
-      if here.region == there.region { continue }
       expect network.leads(here.region, there.region) == (lowest[from][goal] != model.no_route)
     }
   }

@@ -1,4 +1,4 @@
-// Divides a map's open tiles into regions that are cut off from each other, and puts each region's
+// Divides a map's open tiles into regions that no walk leads between, and puts each region's
 // tiles in the order that its rows use.
 //
 // Rows are short if tiles that are close by foot are close in the order. A Hilbert curve does that
@@ -9,7 +9,7 @@
 part proofs/order
 
 import ./grid { Cell, Direction, Grid, wall }
-import ./walks { cost_at, is_reachable, is_step }
+import ./walks { cost_at, is_walkable, is_step }
 
 // The region of a wall.
 pub const no_region: u32 = 0xffff_ffff
@@ -29,13 +29,14 @@ pub spec fn Order.lists_tiles_of(self, grid: Grid) -> Bool {
     and every tiles in @regions { tiles.size <= @places.size }
 }
 
-// Whether two cells are in one region exactly when a walk leads from the first to the second.
+// Whether two cells are in one region exactly when a walk without links leads from the first to the
+// second.
 pub spec fn Order.tells_reach_in(self, grid: Grid) -> Bool {
   opaque
   every from: Cell {
     every goal: Cell {
       region = region_at(grid, @places, from)
-      is_reachable(grid, from, goal)
+      is_walkable(grid, from, goal)
         == (region != no_region and region == region_at(grid, @places, goal))
     }
   }
@@ -149,7 +150,7 @@ fn flood(
   depth = u64(max(grid.width, grid.height) - 1).bit_width()
   var tiles = List<u32>()
   waiting.push(0, u32(first))
-  proof walks.reaches_itself(grid, grid.cell_at(first))
+  proof walks.walks_to_itself(grid, grid.cell_at(first))
   loop {
     invariant is_flooded(grid, old places, places, tiles, first, region)
     invariant places[first].region == region or waiting.has(first)
@@ -171,7 +172,7 @@ fn flood(
     prove every other: Int {
       if is_beside(grid, tile, other) { tile_reaches(grid, first, other) }
     } by {
-      walks.reaches_further(grid, grid.cell_at(first), grid.cell_at(tile), grid.cell_at(other))
+      walks.walks_further(grid, grid.cell_at(first), grid.cell_at(tile), grid.cell_at(other))
     }
   }
 

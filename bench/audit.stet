@@ -1,19 +1,22 @@
 // A proved check that a table's moves toward one goal are the cheapest, from every cell of its map.
 //
 // The build that chooses those moves isn't proved, and checking every goal would take far longer
-// than it does. So large_maps.stet checks some goals, each of which reads every row of its region.
+// than it does. So large_maps.stet checks some goals, each of which reads every row that leads
+// there.
 
 import firststep { Cell, Direction, Table }
-import ../walks { Walk, cost_of_step, cost_of_walk, is_reachable, is_step, leads }
+import ../walks { Walk, cost_of_step, cost_of_walk, is_reachable, is_step, leads, link_from }
 
-// Whether the stored moves lead from one cell to the other, and no walk there is cheaper.
+// Whether the stored moves lead from one cell to the other, and no mix of walking and links is
+// cheaper.
 pub spec fn is_led_cheaply(paths: Table, from: Cell, goal: Cell) -> Bool {
   any walk: Walk {
-    leads(paths.grid, walk.cells, from, goal)
-      and paths.follows_moves(walk.cells, goal)
+    leads(paths.grid, walk.cells, from, goal, walk.link_steps)
+      and paths.follows_moves(walk.cells, goal, walk.link_steps)
       and every other: Walk {
-        if leads(paths.grid, other.cells, from, goal) {
-          cost_of_walk(paths.grid, walk.cells) <= cost_of_walk(paths.grid, other.cells)
+        if leads(paths.grid, other.cells, from, goal, other.link_steps) {
+          cost_of_walk(paths.grid, walk.cells, walk.link_steps)
+            <= cost_of_walk(paths.grid, other.cells, other.link_steps)
         }
       }
   }
@@ -58,6 +61,12 @@ fn costs_of_moves(paths: Table, goal: Cell) -> List<Int> {
       step = grid.step_cost(before, direction) else continue
       if paths.next_step(before, goal) == :move(direction) { waiting.push((before, cost + step)) }
     }
+
+    for link in grid.links {
+      if link.end == cell and paths.next_step(link.start, goal) is :link(_) {
+        waiting.push((link.start, cost + link.cost))
+      }
+    }
   }
 
   costs
@@ -68,23 +77,27 @@ spec fn cost_from(paths: Table, costs: [Int], cell: Cell) -> Int {
   costs.get(tile) else -1
 }
 
-// Whether a cell's cost is that of its stored move and then the rest, and no other step would beat
-// it.
+// Whether a cell's cost is that of its stored move and then the rest, and no other move would beat
+// it. A link only counts if the goal can be reached from its end.
 spec fn is_settled(paths: Table, costs: [Int], cell: Cell, goal: Cell) -> Bool {
   opaque
-  here = cost_from(paths, costs, cell)
-  match paths.next_step(cell, goal) {
-    :unreachable => true
-    :arrived => here == 0
-    :link(_) => false
-    :move(stored) => here >= 0 and every direction: Direction {
+  (here, stored) = (cost_from(paths, costs, cell), paths.next_step(cell, goal))
+  if stored is :unreachable { return true }
+  if stored is :arrived { return here == 0 }
+  here >= 0
+    and (every direction: Direction {
       if walks.is_allowed(paths.grid, cell, direction) {
         next = Cell { x: cell.x + direction.dx, y: cell.y + direction.dy }
         total = cost_of_step(paths.grid, cell, next) + cost_from(paths, costs, next)
-        if direction == stored { here == total } else { here <= total }
+        if stored == :move(direction) { here == total } else { here <= total }
       }
+    })
+    and if link_from(paths.grid, cell) is some(link) and is_reachable(paths.grid, link.end, goal) {
+      total = link.cost + cost_from(paths, costs, link.end)
+      if stored is :link(_) { here == total } else { here <= total }
+    } else {
+      stored is not :link(_)
     }
-  }
 }
 
 fn check_cell(paths: Table, costs: [Int], cell: Cell, goal: Cell) -> Bool {
@@ -92,27 +105,21 @@ fn check_cell(paths: Table, costs: [Int], cell: Cell, goal: Cell) -> Bool {
   claim result == is_settled(paths, costs, cell, goal)
 
   grid = paths.grid
-  here = costs[grid.tile_at(cell) else return true]
-  match paths.next_step(cell, goal) {
-    :unreachable => true
-    :arrived => here == 0
-    :link(_) => false
-    :move(stored) => here >= 0 and Direction.all.all(direction => {
-      step = grid.step_cost(cell, direction) else return true
-      total = step + costs[(cell.y + direction.dy) * grid.width + cell.x + direction.dx]
-      if direction == stored { here == total } else { here <= total }
-    })
+  (here, stored) = (costs[grid.tile_at(cell) else return true], paths.next_step(cell, goal))
+  if stored is :unreachable { return true }
+  if stored is :arrived { return here == 0 }
+  is_link_settled = if grid.link_at(cell) is some(link) and paths.can_reach(link.end, goal) {
+    total = link.cost + costs[link.end.y * grid.width + link.end.x]
+    if stored is :link(_) { here == total } else { here <= total }
+  } else {
+    stored is not :link(_)
   }
-}
 
-// The stored moves, for as long as each lowers the cost that's left.
-spec fn walk_of(paths: Table, costs: [Int], from: Cell, goal: Cell) -> [Cell] {
-  decreases max(cost_from(paths, costs, from), 0)
-
-  :move(direction) = paths.next_step(from, goal) else return [from]
-  next = Cell { x: from.x + direction.dx, y: from.y + direction.dy }
-  if not (0 <= cost_from(paths, costs, next) < cost_from(paths, costs, from)) { return [from] }
-  [from] + walk_of(paths, costs, next, goal)
+  here >= 0 and is_link_settled and Direction.all.all(direction => {
+    step = grid.step_cost(cell, direction) else return true
+    total = step + costs[(cell.y + direction.dy) * grid.width + cell.x + direction.dx]
+    if stored == :move(direction) { here == total } else { here <= total }
+  })
 }
 
 proof fn moves_are_cheapest(paths: Table, costs: [Int], from: Cell, goal: Cell) {
@@ -120,66 +127,89 @@ proof fn moves_are_cheapest(paths: Table, costs: [Int], from: Cell, goal: Cell) 
   require is_reachable(paths.grid, from, goal)
   claim is_led_cheaply(paths, from, goal)
 
-  walk = Walk { cells: walk_of(paths, costs, from, goal) }
-  moves_cost_that(paths, costs, from, goal)
   prove every other: Walk {
-    if leads(paths.grid, other.cells, from, goal) {
-      cost_of_walk(paths.grid, walk.cells) <= cost_of_walk(paths.grid, other.cells)
+    if leads(paths.grid, other.cells, from, goal, other.link_steps) {
+      cost_from(paths, costs, from) <= cost_of_walk(paths.grid, other.cells, other.link_steps)
     }
   } by {
-    no_walk_is_cheaper(paths, costs, other.cells, from, goal)
+    no_walk_is_cheaper(paths, costs, other.cells, other.link_steps, from, goal, goal)
   }
+
+  moves_cost_that(paths, costs, Walk { cells: [from] }, from, from, goal)
 }
 
-proof fn moves_cost_that(paths: Table, costs: [Int], from: Cell, goal: Cell) {
-  spec cells = walk_of(paths, costs, from, goal)
+// Whether a walk follows the stored moves as far as `at`, and has cost what `costs` says.
+spec fn is_on_course(
+  paths: Table,
+  costs: [Int],
+  walk: Walk,
+  from: Cell,
+  at: Cell,
+  goal: Cell,
+) -> Bool {
+  leads(paths.grid, walk.cells, from, at, walk.link_steps)
+    and paths.follows_moves(walk.cells, goal, walk.link_steps)
+    and (every step in walk.link_steps { step < walk.cells.size - 1 })
+    and cost_of_walk(paths.grid, walk.cells, walk.link_steps)
+      == cost_from(paths, costs, from) - cost_from(paths, costs, at)
+}
 
+// Such a walk can be carried on to the goal, since each move lowers the cost that's left.
+proof fn moves_cost_that(paths: Table, costs: [Int], walk: Walk, from: Cell, at: Cell, goal: Cell) {
   require every cell: Cell { is_settled(paths, costs, cell, goal) }
-  require is_reachable(paths.grid, from, goal)
-  decreases max(cost_from(paths, costs, from), 0)
+  require is_reachable(paths.grid, at, goal) and is_on_course(paths, costs, walk, from, at, goal)
+  decreases max(cost_from(paths, costs, at), 0)
+  claim any whole: Walk { is_on_course(paths, costs, whole, from, goal, goal) }
 
-  claim leads(paths.grid, cells, from, goal) and paths.follows_moves(cells, goal)
-  claim cost_of_walk(paths.grid, cells) == cost_from(paths, costs, from)
+  prove is_settled(paths, costs, at, goal)
 
-  if paths.next_step(from, goal) is :move(direction) {
-    next = Cell { x: from.x + direction.dx, y: from.y + direction.dy }
-    step_keeps_reach(paths, from, next, goal)
-    moves_cost_that(paths, costs, next, goal)
-    first_step_adds_its_cost(paths, from, walk_of(paths, costs, next, goal))
+  if paths.next_step(at, goal) is :move(direction) {
+    next = Cell { x: at.x + direction.dx, y: at.y + direction.dy }
+    walks.step_keeps_reach(paths.grid, at, next, goal)
+    prove is_settled(paths, costs, next, goal) and not walk.link_steps.has(walk.cells.size - 1)
+    moves_cost_that(
+      paths,
+      costs,
+      Walk { cells: walk.cells + [next], link_steps: walk.link_steps },
+      from,
+      next,
+      goal,
+    )
+  } else if paths.next_step(at, goal) is :link(end) {
+    link_steps = walk.link_steps + [walk.cells.size - 1]
+    walks.links_are_sound(paths.grid)
+    prove is_settled(paths, costs, end, goal) and link_steps.has(walk.cells.size - 1)
+    prove every i in 0..walk.cells.size - 1 { link_steps.has(i) == walk.link_steps.has(i) }
+    walks.later_links_cost_nothing(paths.grid, walk.cells, walk.link_steps, link_steps)
+    moves_cost_that(paths, costs, Walk { cells: walk.cells + [end], link_steps }, from, end, goal)
   }
 }
 
-proof fn step_keeps_reach(paths: Table, from: Cell, next: Cell, goal: Cell) {
-  require is_reachable(paths.grid, from, goal) and is_step(paths.grid, from, next)
-  claim is_reachable(paths.grid, next, goal)
-
-  walks.reaches_further(paths.grid, from, from, next)
-}
-
-proof fn first_step_adds_its_cost(paths: Table, first: Cell, rest: [Cell]) {
-  require rest.size > 0
-  decreases rest.size
-  claim cost_of_walk(paths.grid, [first] + rest)
-    == cost_of_step(paths.grid, first, rest[0]) + cost_of_walk(paths.grid, rest)
-
-  if rest.size > 1 {
-    first_step_adds_its_cost(paths, first, rest[..rest.size - 1])
-  }
-}
-
-proof fn no_walk_is_cheaper(paths: Table, costs: [Int], cells: [Cell], from: Cell, goal: Cell) {
+proof fn no_walk_is_cheaper(
+  paths: Table,
+  costs: [Int],
+  cells: [Cell],
+  link_steps: [Int],
+  from: Cell,
+  at: Cell,
+  goal: Cell,
+) {
   require every cell: Cell { is_settled(paths, costs, cell, goal) }
-  require leads(paths.grid, cells, from, goal)
+  require leads(paths.grid, cells, from, at, link_steps) and is_reachable(paths.grid, at, goal)
   decreases cells.size
-  claim cost_from(paths, costs, from) <= cost_of_walk(paths.grid, cells)
+  claim cost_from(paths, costs, from)
+    <= cost_of_walk(paths.grid, cells, link_steps) + cost_from(paths, costs, at)
 
   if cells.size > 1 {
-    next = cells[1]
-    no_walk_is_cheaper(paths, costs, cells[1..], next, goal)
-    step_keeps_reach(paths, from, next, goal)
-    first_step_adds_its_cost(paths, from, cells[1..])
-    prove any direction in Direction.all {
-      next.x == from.x + direction.dx and next.y == from.y + direction.dy
+    before = cells[cells.size - 2]
+    walks.links_are_sound(paths.grid)
+    walks.reaches_itself(paths.grid, before)
+    walks.reaches_further(paths.grid, before, before, at)
+    walks.reaches_through(paths.grid, before, at, goal)
+    no_walk_is_cheaper(paths, costs, cells[..cells.size - 1], link_steps, from, before, goal)
+    prove is_settled(paths, costs, before, goal) and is_settled(paths, costs, at, goal)
+    prove link_steps.has(cells.size - 2) or any direction in Direction.all {
+      at.x == before.x + direction.dx and at.y == before.y + direction.dy
     }
   }
 }

@@ -7,13 +7,12 @@ spec fn seated_region(grid: Grid, seats: [Seat], cell: Cell) -> u32 {
   if tile < seats.size { seats[tile].region } else { no_region }
 }
 
-// Whether two cells are in one region exactly when a walk leads from the first to the second.
-spec fn tells_reach(grid: Grid, seats: [Seat]) -> Bool {
+// Whether one cell's region leads to another's exactly when some mix of walking and links does.
+spec fn tells_reach(grid: Grid, seats: [Seat], network: Network) -> Bool {
   every from: Cell {
     every goal: Cell {
-      region = seated_region(grid, seats, from)
       is_reachable(grid, from, goal)
-        == (region != no_region and region == seated_region(grid, seats, goal))
+        == network.leads(seated_region(grid, seats, from), seated_region(grid, seats, goal))
     }
   }
 }
@@ -25,28 +24,65 @@ spec fn has_allowed_row(grid: Grid, shelf: Shelf, tile: Int, handle: Int) -> Boo
   }
 }
 
-// Whether that row can also be searched for each other tile of the region.
-spec fn steers(grid: Grid, seats: [Seat], shelf: Shelf, tile: Int, handle: Int) -> Bool {
+// Whether that row can also be searched for each other tile that can be reached, unless the tile is
+// a link's start.
+spec fn steers(
+  grid: Grid,
+  seats: [Seat],
+  shelf: Shelf,
+  network: Network,
+  tile: Int,
+  handle: Int,
+) -> Bool {
   has_allowed_row(grid, shelf, tile, handle) and tile < seats.size and every other, seat in seats {
-    if other != tile and seat.region == seats[tile].region { shelf.can_look_up(handle, seat.rank) }
+    if other != tile
+        and grid.link_number(tile) is none
+        and network.leads(seats[tile].region, seat.region) {
+      shelf.can_look_up(handle, seat.rank)
+    }
   }
 }
 
-// The same, before there are any seats.
-spec fn steers_in(grid: Grid, order: Order, shelf: Shelf, tile: Int, handle: Int) -> Bool {
+// Whether a link's start has a row that only takes the link, or steps that the map allows from
+// there.
+spec fn steers_from_link(grid: Grid, start: Cell, row: [LinkRun]) -> Bool {
+  opaque
+  row.size > 0
+    and link_rows.start_of(row[0]) == 0
+    and link_rows.is_ascending(row)
+    and every run in row {
+      move = link_rows.move_of(run)
+      move == link_rows.by_link
+        or move < link_rows.by_link and is_allowed(grid, start, Direction.all[move])
+    }
+}
+
+// The same as `steers`, before there are any seats.
+spec fn steers_in(
+  grid: Grid,
+  order: Order,
+  shelf: Shelf,
+  network: Network,
+  tile: Int,
+  handle: Int,
+) -> Bool {
   opaque
   has_allowed_row(grid, shelf, tile, handle)
     and tile < order.places.size
     and every other, place in order.places {
-      if other != tile and place.region == order.places[tile].region {
-        shelf.can_look_up(handle, place.rank)
+      if other != tile
+          and grid.link_number(tile) is none
+          and network.leads(order.places[tile].region, place.region)
+          and network.first_rank(place.region) + place.rank < grids.max_tiles {
+        shelf.can_look_up(handle, network.first_rank(place.region) + place.rank)
       }
     }
 }
 
-spec fn are_placed_as(seats: [Seat], order: Order) -> Bool {
+spec fn are_placed_as(seats: [Seat], order: Order, network: Network) -> Bool {
   seats.size == order.places.size and every tile, place in order.places {
-    seats[tile].region == place.region and seats[tile].rank == place.rank
+    seats[tile].region == place.region
+      and seats[tile].rank == network.first_rank(place.region) + place.rank
   }
 }
 
@@ -54,6 +90,7 @@ proof fn held_row_steers(
   grid: Grid,
   order: Order,
   shelf: Shelf,
+  network: Network,
   tile: Size,
   handle: Size,
   shape: Shape,
@@ -61,13 +98,48 @@ proof fn held_row_steers(
   require order.lists_tiles_of(grid)
     and tile < grid.costs.size
     and order.places[tile].region != no_region
-  require shelf.holds(handle, shape) and (shape.run_count == 0) == (shape.rank_count == 1)
-  require shape.rank_count == order.regions[order.places[tile].region].size <= grids.max_tiles
+  require order.tells_reach_in(grid)
+    and network.tells_reach_in(grid, order)
+    and network.ranks_tiles_of(order)
+  require shelf.holds(handle, shape)
+  require if grid.link_number(tile) is none {
+    (shape.run_count == 0) == (order.region_size(tile) == 1)
+  }
+
+  require shape.rank_count == network.rank_count(order, order.places[tile].region)
   require every direction: Direction {
     runs.has_move(shape.allowed, direction) == is_allowed(grid, grid.cell_at(tile), direction)
   }
 
-  claim steers_in(grid, order, shelf, tile, handle)
+  claim steers_in(grid, order, shelf, network, tile, handle)
+
+  prove every other, place in order.places {
+    if other != tile
+        and grid.link_number(tile) is none
+        and network.leads(order.places[tile].region, place.region) {
+      shape.run_count > 0 and network.first_rank(place.region) + place.rank < shape.rank_count
+    }
+  } by {
+    prove is_reachable(grid, grid.cell_at(tile), grid.cell_at(other))
+    has_way_out(grid, order, tile, grid.cell_at(other))
+  }
+}
+
+// A tile that reaches another, and isn't a link's start, isn't alone in its region.
+proof fn has_way_out(grid: Grid, order: Order, tile: Size, goal: Cell) {
+  require order.lists_tiles_of(grid) and order.tells_reach_in(grid)
+  require tile < grid.costs.size and order.places[tile].region != no_region
+  require grid.link_number(tile) is none and goal != grid.cell_at(tile)
+  require is_reachable(grid, grid.cell_at(tile), goal)
+  claim order.region_size(tile) > 1
+
+  from = grid.cell_at(tile)
+  prove every walk: walks.Walk {
+    if walks.leads(grid, walk.cells, from, goal, walk.link_steps) { order.region_size(tile) > 1 }
+  } by {
+    prove walks.is_step(grid, walk.cells[0], walk.cells[1])
+    networks.step_keeps_region(grid, order, from, walk.cells[1])
+  }
 }
 
 proof fn is_in_flattened(regions: [List<u32>], region: Int, rank: Int) {
@@ -75,29 +147,45 @@ proof fn is_in_flattened(regions: [List<u32>], region: Int, rank: Int) {
   claim regions.flatten().has(regions[region][rank])
 }
 
-proof fn seats_keep_the_order(grid: Grid, order: Order, seats: [Seat], shelf: Shelf) {
-  require order.tells_reach_in(grid) and are_placed_as(seats, order)
+proof fn seats_keep_the_order(
+  grid: Grid,
+  order: Order,
+  seats: [Seat],
+  shelf: Shelf,
+  network: Network,
+) {
+  require network.tells_reach_in(grid, order) and are_placed_as(seats, order, network)
   require every tile, seat in seats {
-    seat.region == no_region or steers_in(grid, order, shelf, tile, seat.row)
+    seat.region == no_region or steers_in(grid, order, shelf, network, tile, seat.row)
   }
 
-  claim tells_reach(grid, seats)
+  claim tells_reach(grid, seats, network)
   claim every tile, seat in seats {
-    seat.region == no_region or steers(grid, seats, shelf, tile, seat.row)
+    seat.region == no_region or steers(grid, seats, shelf, network, tile, seat.row)
   }
 }
 
 // Whether `cells` lead from `from` to `at` at this cost, by the stored moves toward `goal`.
-spec fn Table.has_walked(self, cells: [Cell], from: Cell, at: Cell, goal: Cell, cost: Int) -> Bool {
+spec fn Table.has_walked(
+  self,
+  cells: [Cell],
+  link_steps: [Int],
+  from: Cell,
+  at: Cell,
+  goal: Cell,
+  cost: Int,
+) -> Bool {
   opaque
-  walks.leads(@grid, cells, from, at)
-    and cost == walks.cost_of_walk(@grid, cells)
-    and @follows_moves(cells, goal)
+  walks.leads(@grid, cells, from, at, link_steps)
+    and cost == walks.cost_of_walk(@grid, cells, link_steps)
+    and @follows_moves(cells, goal, link_steps)
+    and are_steps_of(link_steps, cells)
 }
 
 proof fn walks_on(
   paths: Table,
   cells: [Cell],
+  link_steps: [Int],
   from: Cell,
   at: Cell,
   direction: Direction,
@@ -108,11 +196,12 @@ proof fn walks_on(
   spec next = at.moved(direction)
 
   require paths.next_step(at, goal) == :move(direction)
-  require paths.has_walked(cells, from, at, goal, cost)
+  require paths.has_walked(cells, link_steps, from, at, goal, cost)
 
   claim grid.tile_at(next) is some(tile)
     and paths.has_walked(
       cells + [next],
+      link_steps,
       from,
       next,
       goal,
@@ -120,5 +209,28 @@ proof fn walks_on(
     )
   claim paths.can_reach(next, goal)
 
-  walks.reaches_further(grid, at, at, next)
+  prove not link_steps.has(cells.size - 1)
+  walks.step_keeps_reach(grid, at, next, goal)
+}
+
+proof fn links_on(
+  paths: Table,
+  cells: [Cell],
+  link_steps: [Int],
+  from: Cell,
+  link: Link,
+  goal: Cell,
+  cost: Int,
+) {
+  spec more = link_steps + [cells.size - 1]
+
+  require paths.next_step(link.start, goal) == :link(link.end)
+  require walks.link_from(paths.grid, link.start) == link
+  require paths.has_walked(cells, link_steps, from, link.start, goal, cost)
+
+  claim paths.has_walked(cells + [link.end], more, from, link.end, goal, cost + link.cost)
+
+  prove every i in 0..cells.size - 1 { more.has(i) == link_steps.has(i) }
+  prove more.has(cells.size - 1)
+  walks.later_links_cost_nothing(paths.grid, cells, link_steps, more)
 }

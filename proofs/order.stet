@@ -1,4 +1,4 @@
-// Why two tiles are in one region exactly when a walk leads from one to the other.
+// Why two tiles are in one region exactly when a walk without links leads from one to the other.
 
 part of order
 
@@ -58,7 +58,7 @@ proof fn beside_is_one_way(grid: Grid, tile: Int) {
 spec fn tile_reaches(grid: Grid, from: Int, goal: Int) -> Bool {
   is_open_tile(grid, from)
     and is_open_tile(grid, goal)
-    and is_reachable(grid, grid.cell_at(from), grid.cell_at(goal))
+    and is_walkable(grid, grid.cell_at(from), grid.cell_at(goal))
 }
 
 // No step leaves a region.
@@ -127,7 +127,7 @@ proof fn flood_adds_a_region(
   }
 
   prove every tile in tiles { tile_reaches(grid, tiles[0], tile) } by {
-    walks.reaches_by_way_of(grid, grid.cell_at(first), grid.cell_at(tiles[0]), grid.cell_at(tile))
+    walks.walks_by_way_of(grid, grid.cell_at(first), grid.cell_at(tiles[0]), grid.cell_at(tile))
   }
 }
 
@@ -147,7 +147,7 @@ proof fn step_stays_in_region(grid: Grid, places: [Place], from: Cell, to: Cell)
 
 proof fn walk_stays_in_region(grid: Grid, places: [Place], cells: [Cell], from: Cell, goal: Cell) {
   require places.size == grid.costs.size and is_closed(grid, places)
-  require walks.leads(grid, cells, from, goal)
+  require walks.leads(grid, cells, from, goal, [])
   decreases cells.size
   claim region_at(grid, places, from) == region_at(grid, places, goal)
 
@@ -165,13 +165,13 @@ proof fn regions_tell_reach(grid: Grid, order: Order) {
   prove every from: Cell {
     every goal: Cell {
       region = region_at(grid, order.places, from)
-      is_reachable(grid, from, goal)
+      is_walkable(grid, from, goal)
         == (region != no_region and region == region_at(grid, order.places, goal))
     }
   } by {
     region = region_at(grid, order.places, from)
     prove every walk: walks.Walk {
-      if walks.leads(grid, walk.cells, from, goal) {
+      if walks.leads(grid, walk.cells, from, goal, []) {
         region != no_region and region == region_at(grid, order.places, goal)
       }
     } by {
@@ -180,7 +180,7 @@ proof fn regions_tell_reach(grid: Grid, order: Order) {
 
     if region != no_region and region == region_at(grid, order.places, goal) {
       hub = order.regions[region][0]
-      walks.reaches_by_way_of(grid, grid.cell_at(hub), from, goal)
+      walks.walks_by_way_of(grid, grid.cell_at(hub), from, goal)
     }
   }
 }
