@@ -2,7 +2,7 @@
 // walk routes in them at once. Each route has to cost what a plain search says is the lowest. For
 // some goals, the moves from every cell also have to pass a proved audit.
 
-import firststep { Cell, Direction, Grid, Movement, Table }
+import firststep { Cell, Direction, Grid, Link, Movement, Table }
 import parallel
 import random
 import ./audit
@@ -20,6 +20,10 @@ fn lowest_costs(grid: Grid, from: Cell) -> Map<Cell, Int> {
     cell = Cell { x, y }
     if lowest.has(cell) { continue }
     lowest[cell] = cost
+    if grid.link_at(cell) is some(link) {
+      queue.push((cost + link.cost, link.end.x, link.end.y), (a, b) => a < b)
+    }
+
     for direction in Direction.all {
       step = grid.step_cost(cell, direction) else continue
       next = cell.moved(direction)
@@ -45,11 +49,15 @@ fn check_routes(paths: Table, grid: Grid, seed: Int) -> Int {
   reached
 }
 
-// `checksum` ends the bytes that were saved for this map by the package's first version.
+// `checksum` ends the bytes that were saved for this map by the first version that could build it.
 fn check(kind: Kind, side: Size, movement: Movement, checksum: u32) {
   grid = maps.generate(kind, side, movement)
   bytes = Table.build(grid).to_bytes()
   if bytes.le32(bytes.size - 4) != checksum { panic("the saved bytes have changed") }
+  check_saved("{kind.name}, {side} by {side}, {movement.name}", grid, bytes)
+}
+
+fn check_saved(name: Str, grid: Grid, bytes: [u8]) {
   paths = Table.from_bytes(bytes)
   reached = parallel.filled_by(sources_per_map, seed => check_routes(paths, grid, seed)).sum()
   if reached < goals_per_source { panic("too few routes were tried") }
@@ -59,13 +67,48 @@ fn check(kind: Kind, side: Size, movement: Movement, checksum: u32) {
     if not audit.leads_cheaply_to(paths, goal) { panic("some move toward {goal} isn't the best") }
   })
 
-  Console.print("{kind.name}, {side} by {side}, {movement.name}: {reached} routes are the cheapest")
+  Console.print("{name}: {reached} routes are the cheapest")
+}
+
+// Checks a map with as many links as it may have, in place of any that it had.
+fn check_most_links(name: Str, plain: Grid, link_of: fn(Size) -> Link) {
+  links = List.filled_by(1000, i => link_of(i))
+  grid = Grid.new(plain.width, plain.height, plain.costs, plain.movement, links)
+  check_saved("{name}, with 1,000 links", grid, Table.build(grid).to_bytes())
+}
+
+fn check_crowds_of_links() {
+  check_most_links("a line", Grid.parse(".".repeat(1002), :four_way), i => {
+    Link { start: Cell { x: i, y: 0 }, end: Cell { x: 1001, y: 0 }, cost: 10 }
+  })
+
+  check_most_links("a ring of islands", Grid.parse(".#".repeat(1000), :four_way), i => {
+    Link {
+      start: Cell { x: 2 * i, y: 0 },
+      end: Cell { x: (2 * i + 2) % 2000, y: 0 },
+      cost: 1_000_000,
+    }
+  })
+
+  floors = maps.generate(:floors, 100, :eight_way)
+  var cells = List
+    .filled_by(floors.costs.size, tile => floors.cell_at(tile))
+    .filter(cell => floors.is_open(cell))
+  var rng = random.new(3)
+  rng.shuffle(edit cells)
+  check_most_links("floors", floors, i => Link {
+    start: cells[i],
+    end: cells[i + 500],
+    cost: 1 + i % 300,
+  })
 }
 
 fn main() {
+  check_crowds_of_links()
   check(:caves, 256, :eight_way, 0xd42b5a98)
   check(:patches, 256, :four_way, 0x525c8034)
   check(:caves, 512, :eight_way, 0x5ccd00eb)
+  check(:floors, 256, :eight_way, 0x842c00fe)
   for kind in Kind.all {
     for movement in Movement.all {
       check(kind, 100, movement, small_checksums(kind)[Int(movement)])
@@ -83,4 +126,5 @@ table small_checksums(kind: Kind) -> [u32; 2] {
   :swamp   => [0xf97f5e5a, 0x8104f7b7]
   :patches => [0xdd3aca64, 0xdbca4156]
   :noise   => [0x1c5d7e8b, 0x885faee0]
+  :floors  => [0x52670a0e, 0x466ddfd3]
 }

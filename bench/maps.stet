@@ -1,9 +1,9 @@
-// Makes square maps of the kinds that games have. The same arguments always give the same map.
+// Makes maps of the kinds that games have. The same arguments always give the same map.
 
-import firststep { Grid, Movement }
+import firststep { Cell, Grid, Link, Movement }
 import random { Rng }
 
-pub type Kind = open | forest | rooms | caves | maze | swamp | patches | noise
+pub type Kind = open | forest | rooms | caves | maze | swamp | patches | noise | floors
 
 pub fn generate(kind: Kind, side: Size, movement: Movement) -> Grid {
   var rng = random.new(1)
@@ -16,9 +16,43 @@ pub fn generate(kind: Kind, side: Size, movement: Movement) -> Grid {
     :swamp => blobs(side, 0.5, edit rng).map(is_inside => if is_inside { u8(1) } else { 3 })
     :patches => patches(side, edit rng)
     :noise => List.filled_by(side * side, _ => u8(rng.between(1, 255)))
+    :floors => return floors(side, movement, edit rng)
   }
 
   Grid.new(side, side, costs, movement)
+}
+
+const floor_count = 4
+const link_count = 50
+
+// Square floors of caves, side by side. Of each five links, two are a flight of stairs, one is a
+// drop to the floor below, and two are teleporters to anywhere.
+fn floors(side: Size, movement: Movement, edit rng: Rng) -> Grid {
+  width = floor_count * (side + 1) - 1
+  var costs = List.filled(width * side, u8(0)), open_cells = List.filled(floor_count, List<Cell>())
+  for floor in 0..floor_count {
+    for i, is_inside in blobs(side, 0.54, edit rng) {
+      if not is_inside { continue }
+      cell = Cell { x: floor * (side + 1) + i % side, y: i / side }
+      costs[cell.y * width + cell.x] = 1
+      open_cells[floor].push(cell)
+    }
+  }
+
+  // No cell is used twice, so no two links share a start.
+  for edit cells in open_cells { rng.shuffle(edit cells) }
+  var links = List<Link>()
+  for group in 0..link_count / 5 {
+    lower = group % (floor_count - 1)
+    var on_floors: List<Size> = [lower, lower + 1, lower + 1, lower]
+    for _ in 0..4 { on_floors.push(rng.below(floor_count)) }
+    cells = on_floors.map(floor => open_cells[floor].pop() else panic("a floor has too few tiles"))
+    for (start, end, cost) in [(0, 1, 40), (1, 0, 25), (2, 3, 5), (4, 5, 100), (6, 7, 100)] {
+      links.push(Link { start: cells[start], end: cells[end], cost })
+    }
+  }
+
+  Grid.new(width, side, costs, movement, links)
 }
 
 // A room and its wall are this many tiles across.
