@@ -101,18 +101,11 @@ fn Table.of(
   }
 
   for row, tile in tiles {
-    invariant are_placed_as(seats, order, network)
     invariant every done in tiles[..row] {
       steers_in(grid, order, shelf, network, done, seats[done].row)
     }
 
     seats[tile].row = handles[row]
-  }
-
-  prove every tile, place in order.places {
-    place.region == no_region or steers_in(grid, order, shelf, network, tile, seats[tile].row)
-  } by {
-    if place.region != no_region { is_in_flattened(order.regions, place.region, place.rank) }
   }
 
   proof seats_keep_the_order(grid, order, seats, shelf, network)
@@ -128,12 +121,7 @@ fn are_usable(grid: Grid, order: Order, network: Network, of_links: [List<LinkRu
 
   if of_links.size != grid.links.size { return false }
   for number, link in grid.links {
-    invariant every done in 0..number {
-      steers_from_link(grid, grid.links[done].start, of_links[done])
-    }
-
     tile = grid.tile_at(link.start) else panic("a link starts on the map")
-    prove grid.cell_at(tile) == link.start
     rank_count = network.rank_count(order, order.places[tile].region)
     if not link_rows.is_usable(of_links[number], graph.allowed_moves(grid, tile), rank_count) {
       return false

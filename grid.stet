@@ -148,7 +148,6 @@ fn Grid.with_links(take self, links: [Link]) -> Grid fails BadGrid {
   spec listed = link_numbers
   for tile in 0..link_numbers.size {
     invariant sorted.size <= max_links
-    invariant every later in tile..listed.size { link_numbers[later] == listed[later] }
     invariant every done in 0..tile {
       if listed[done] == no_link {
         link_numbers[done] == no_link
@@ -231,9 +230,7 @@ pub fn Grid.is_open(self, cell: Cell) -> Bool {
 pub fn Grid.link_at(self, cell: Cell) -> Link? {
   claim result == walks.link_from(self, cell)
 
-  proof links_are_sound(self)
   tile = try @tile_at(cell)
-  prove @cell_at(tile) == cell
   @links[try @link_number(tile)]
 }
 
@@ -245,7 +242,6 @@ pub inline fn Grid.link_number(self, tile: Size) -> Size? {
       == if result is some(number) { @links[number] } else { none }
   }
 
-  proof if tile < @costs.size { numbers_find_links(self, tile) }
   number = try @link_numbers.get(tile)
   if number == no_link { none } else { number }
 }

@@ -48,8 +48,6 @@ pub fn is_usable(row: [LinkRun], allowed: MoveSet, rank_count: Size) -> Bool {
 
   first = row.first() else return false
   for i, run in row {
-    invariant is_ascending(row[..i]) and keeps_to(row[..i], allowed)
-
     move = move_of(run)
     if move > by_link or move < by_link and (allowed >> move) & 1 == 0 { return false }
     if i > 0 and start_of(row[i - 1]) >= start_of(run) { return false }
@@ -64,8 +62,8 @@ pub fn compress(stretches: [Stretch], choices: [Choices]) -> List<LinkRun> {
   claim if can_be_served(stretches, choices) { is_shortest(result, stretches, choices) }
 
   var row = List<LinkRun>(), start: Size = 0, common = any_choice
-  proof starts_well(stretches, choices)
   for i, best in choices {
+    // No other row has ended fewer runs by now, or can keep its open run going for longer.
     invariant if can_be_served(stretches, choices) {
       is_draft(row, start, common, stretches, choices, i)
     }

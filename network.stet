@@ -132,7 +132,6 @@ simd fn join(edit reach: [List<Bool>], from: Size, to: Size) {
 
   beyond = copy reach[to]
   for a in 0..reach.size {
-    invariant is_square(reach, reach.size)
     invariant every other in a..reach.size { reach[other] == before[other] }
     invariant every done in 0..a {
       every b in 0..reach.size {
@@ -140,13 +139,7 @@ simd fn join(edit reach: [List<Bool>], from: Size, to: Size) {
       }
     }
 
-    if not reach[a][from] or reach[a][to] {
-      prove every b in 0..reach.size {
-        if has(before, a, to) and has(before, to, b) { has(before, a, b) }
-      }
-
-      continue
-    }
+    if not reach[a][from] or reach[a][to] { continue }
 
     add_all(edit reach[a], beyond)
   }

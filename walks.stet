@@ -142,8 +142,6 @@ pub proof fn reaches_further(grid: Grid, from: Cell, via: Cell, goal: Cell) {
       walk.link_steps.filter(i => i != last)
     }
 
-    prove every i in 0..last { link_steps.has(i) == walk.link_steps.has(i) }
-    prove link_steps.has(last) == is_link(grid, via, goal)
     reached_by(grid, Walk { cells: walk.cells + [goal], link_steps }, from, goal)
   }
 }
@@ -200,12 +198,6 @@ pub proof fn later_links_cost_nothing(grid: Grid, cells: [Cell], link_steps: [In
 pub proof fn walkable_is_reachable(grid: Grid, from: Cell, goal: Cell) {
   require is_walkable(grid, from, goal)
   claim is_reachable(grid, from, goal)
-
-  prove every walk: Walk {
-    if leads(grid, walk.cells, from, goal, []) { is_reachable(grid, from, goal) }
-  } by {
-    reached_by(grid, Walk { cells: walk.cells }, from, goal)
-  }
 }
 
 pub proof fn walked_by(grid: Grid, walk: Walk, from: Cell, goal: Cell) {

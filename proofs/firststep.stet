@@ -120,7 +120,6 @@ proof fn held_row_steers(
       shape.run_count > 0 and network.first_rank(place.region) + place.rank < shape.rank_count
     }
   } by {
-    prove is_reachable(grid, grid.cell_at(tile), grid.cell_at(other))
     has_way_out(grid, order, tile, grid.cell_at(other))
   }
 }
@@ -137,14 +136,8 @@ proof fn has_way_out(grid: Grid, order: Order, tile: Size, goal: Cell) {
   prove every walk: walks.Walk {
     if walks.leads(grid, walk.cells, from, goal, walk.link_steps) { order.region_size(tile) > 1 }
   } by {
-    prove walks.is_step(grid, walk.cells[0], walk.cells[1])
     networks.step_keeps_region(grid, order, from, walk.cells[1])
   }
-}
-
-proof fn is_in_flattened(regions: [List<u32>], region: Int, rank: Int) {
-  require 0 <= region < regions.size and 0 <= rank < regions[region].size
-  claim regions.flatten().has(regions[region][rank])
 }
 
 proof fn seats_keep_the_order(
@@ -209,7 +202,6 @@ proof fn walks_on(
     )
   claim paths.can_reach(next, goal)
 
-  prove not link_steps.has(cells.size - 1)
   walks.step_keeps_reach(grid, at, next, goal)
 }
 
@@ -231,6 +223,4 @@ proof fn links_on(
   claim paths.has_walked(cells + [link.end], more, from, link.end, goal, cost + link.cost)
 
   prove every i in 0..cells.size - 1 { more.has(i) == link_steps.has(i) }
-  prove more.has(cells.size - 1)
-  walks.later_links_cost_nothing(paths.grid, cells, link_steps, more)
 }

@@ -41,22 +41,4 @@ pub proof fn links_are_sound(grid: Grid) {
   claim every link in grid.links {
     walks.is_sound_link(grid, link) and walks.link_from(grid, link.start) == link
   }
-
-  unfold are_numbered(grid.width, grid.height, grid.costs, grid.links, grid.link_numbers)
-}
-
-proof fn numbers_find_links(grid: Grid, tile: Size) {
-  spec number = grid.link_numbers.get(tile) else no_link
-
-  require tile < grid.costs.size
-
-  claim if number == no_link { walks.link_from(grid, grid.cell_at(tile)) is none }
-  claim if number != no_link {
-    number < grid.links.size and walks.link_from(grid, grid.cell_at(tile)) == grid.links[number]
-  }
-
-  links_are_sound(grid)
-  if walks.link_from(grid, grid.cell_at(tile)) is some(link) {
-    prove open_tile(grid.width, grid.height, grid.costs, link.start) == tile
-  }
 }

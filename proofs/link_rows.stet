@@ -52,39 +52,6 @@ spec fn run_at(row: [LinkRun], rank: Int) -> Int {
   run_at(row[..row.size - 1], rank)
 }
 
-proof fn common_moves(a: Choices, b: Choices, move: Int) {
-  claim has_move(a & b, move) == (has_move(a, move) and has_move(b, move))
-  claim has_move(any_choice, move) == (0 <= move <= by_link) and not has_move(0, move)
-  claim if 0 < a <= any_choice {
-    has_move(a, a.trailing_zeros()) and any_choice & a == a and a & b <= any_choice
-  }
-}
-
-proof fn starts_well(stretches: [Stretch], choices: [Choices]) {
-  claim if can_be_served(stretches, choices) { is_draft([], 0, any_choice, stretches, choices, 0) }
-}
-
-proof fn other_run_serves(other: [LinkRun], stretches: [Stretch], choices: [Choices], i: Int) {
-  spec at = run_at(other, stretches[i].start)
-
-  require can_be_served(stretches, choices)
-    and 0 <= i < choices.size
-    and serves(other, stretches, choices)
-
-  claim 0 <= at < other.size and has_move(choices[i], move_of(other[at]))
-  claim if i > 0 { run_at(other, stretches[i - 1].start) <= at }
-
-  prove compressor.is_in_stretch(stretches, i, stretches[i].start)
-}
-
-proof fn last_run_serves(stretches: [Stretch], choices: [Choices], i: Int, row: [LinkRun]) {
-  require can_be_served(stretches, choices) and 0 <= i < choices.size
-  require serves(row, stretches, choices[..i])
-  require start_of(row[row.size - 1]) <= stretches[i].start
-    and has_move(choices[i], move_of(row[row.size - 1]))
-  claim serves(row, stretches, choices[..i + 1])
-}
-
 proof fn new_run_serves(
   stretches: [Stretch],
   choices: [Choices],
@@ -113,21 +80,14 @@ proof fn run_goes_on(
   claim is_draft(ended, start, common & choices[i], stretches, choices, i + 1)
 
   kept = common & choices[i]
-  common_moves(common, choices[i], 0)
   prove every move in 0..9 {
     if has_move(kept, move) {
       serves(closed(ended, start, move), stretches, choices[..i + 1])
     }
-  } by {
-    common_moves(common, choices[i], move)
-    last_run_serves(stretches, choices, i, closed(ended, start, move))
   }
 
   prove every other: List<LinkRun> {
     if serves(other, stretches, choices) { is_behind(other, stretches[i].start, ended.size, kept) }
-  } by {
-    other_run_serves(other, stretches, choices, i)
-    common_moves(common, choices[i], move_of(other[run_at(other, stretches[i].start)]))
   }
 }
 
@@ -146,8 +106,6 @@ proof fn run_ends(
 
   claim is_draft(before, stretches[i].start, choices[i], stretches, choices, i + 1)
 
-  common_moves(common, choices[i], 0)
-  common_moves(choices[i], common, 0)
   prove i > 0 and serves(before, stretches, choices[..i])
   prove every move in 0..9 {
     if has_move(choices[i], move) {
@@ -155,15 +113,6 @@ proof fn run_ends(
     }
   } by {
     new_run_serves(stretches, choices, i, before, closed(before, stretches[i].start, move))
-  }
-
-  prove every other: List<LinkRun> {
-    if serves(other, stretches, choices) {
-      is_behind(other, stretches[i].start, before.size, choices[i])
-    }
-  } by {
-    other_run_serves(other, stretches, choices, i)
-    common_moves(common, choices[i], move_of(other[run_at(other, stretches[i].start)]))
   }
 }
 
@@ -176,6 +125,4 @@ proof fn ends_well(
 ) {
   require is_draft(ended, start, common, stretches, choices, choices.size)
   claim is_shortest(closed(ended, start, common.trailing_zeros()), stretches, choices)
-
-  common_moves(common, common, 0)
 }

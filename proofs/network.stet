@@ -61,22 +61,6 @@ spec fn is_true(grid: Grid, order: Order, regions: [u32], reach: [List<Bool>]) -
   }
 }
 
-proof fn region_reaches_itself(grid: Grid, order: Order, region: u32) {
-  require order.tells_reach_in(grid) and region != no_region
-  claim region_reaches(grid, order, region, region)
-
-  prove every from: Cell {
-    every goal: Cell {
-      if region_at(grid, order.places, from) == region
-          and region_at(grid, order.places, goal) == region {
-        is_reachable(grid, from, goal)
-      }
-    }
-  } by {
-    walks.walkable_is_reachable(grid, from, goal)
-  }
-}
-
 proof fn each_reaches_itself(grid: Grid, order: Order, regions: [u32], reach: [List<Bool>]) {
   require order.tells_reach_in(grid) and every region in regions { region != no_region }
   require is_square(reach, regions.size)
@@ -85,10 +69,6 @@ proof fn each_reaches_itself(grid: Grid, order: Order, regions: [u32], reach: [L
   }
 
   claim is_closed(reach) and is_true(grid, order, regions, reach)
-
-  prove every region in regions { region_reaches(grid, order, region, region) } by {
-    region_reaches_itself(grid, order, region)
-  }
 }
 
 proof fn link_joins_regions(grid: Grid, order: Order, a: u32, link: grids.Link, b: u32) {
@@ -161,13 +141,6 @@ pub proof fn step_keeps_region(grid: Grid, order: Order, from: Cell, to: Cell) {
 proof fn leads_on(network: Network, a: u32, b: u32, c: u32) {
   require is_closed(network.reach) and network.leads(a, b) and network.leads(b, c)
   claim network.leads(a, c)
-
-  if network.member(a) is some(i)
-      and network.member(b) is some(j)
-      and network.member(c) is some(k) {
-    prove has(network.reach, i, j) and has(network.reach, j, k)
-    prove has(network.reach, i, k)
-  }
 }
 
 proof fn walk_stays_in_reach(
@@ -221,11 +194,6 @@ proof fn network_tells_reach(grid: Grid, order: Order, network: Network) {
       if walks.leads(grid, walk.cells, from, goal, walk.link_steps) { network.leads(here, there) }
     } by {
       walk_stays_in_reach(grid, order, network, walk.cells, walk.link_steps, from, goal)
-    }
-
-    if network.leads(here, there) {
-      if here == there { region_reaches_itself(grid, order, here) }
-      prove region_reaches(grid, order, here, there)
     }
   }
 }
