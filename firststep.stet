@@ -215,6 +215,11 @@ inline fn Table.stored_step(self, tile: Size, rank: Rank) -> Step {
   claim never panics
 
   number = @grid.link_number(tile) else return :move(@shelf.look_up(@seats[tile].row, rank))
+  @step_from_link(number, rank)
+}
+
+// This isn't inlined into callers, or they'd be told that its guards could panic.
+fn Table.step_from_link(self, number: Size, rank: Rank) -> Step {
   move = link_rows.look_up(@link_rows[number], rank)
   if move == link_rows.by_link {
     :link(@grid.links[number].end)

@@ -162,8 +162,11 @@ pub inline fn Network.member(self, region: u32) -> Size? {
 // `no_region`.
 pub inline fn Network.leads(self, from: u32, to: u32) -> Bool {
   if from == to { return to != no_region }
-  @member(from) is some(a) and @member(to) is some(b) and @reach[a][b]
+  @member(from) is some(a) and @member(to) is some(b) and @member_leads(a, b)
 }
+
+// This isn't inlined into callers, or they'd be told that its guards could panic.
+fn Network.member_leads(self, a: Size, b: Size) -> Bool { @reach[a][b] }
 
 // Returns what a table adds to the ranks that a region's tiles have in its own order.
 pub fn Network.first_rank(self, region: u32) -> Size {

@@ -9,7 +9,7 @@ stet new . tool empty >/dev/null
 stet add "$package" games/firststep >/dev/null
 
 cat >src/main.stet <<'END'
-import games/firststep { Cell, Grid, Step, Table }
+import games/firststep { Cell, Grid, Link, Step, Table }
 
 fn steer(paths: Table, from: Cell, goal: Cell) -> Step {
   claim never panics
@@ -18,7 +18,8 @@ fn steer(paths: Table, from: Cell, goal: Cell) -> Step {
 }
 
 fn main() {
-  paths = Table.build(Grid.parse("...", :eight_way))
+  drop = Link { start: Cell { x: 0, y: 0 }, end: Cell { x: 2, y: 0 }, cost: 5 }
+  paths = Table.build(Grid.parse(".#.", :eight_way, [drop]))
   Console.print("{steer(paths, Cell { x: 0, y: 0 }, Cell { x: 2, y: 0 })}")
 }
 END
