@@ -519,6 +519,16 @@ test "a correct checksum doesn't excuse bad links, or a link's row that can't be
   expect Table.from_bytes(with_checksum(no_width)) fails :damaged
 }
 
+test "a route that a forged table sends down a drop with no way back panics" {
+  // The link's start always takes the link.
+  paths = Table.from_bytes(drop_bytes([1, 1, 3, 25], [0b1000]))
+  sim.allow_panics(1)
+  expect tasks.isolated(() => paths.route(at(1, 0), at(0, 0))) fails tasks.StopReport {
+    reason: :panic,
+    ..,
+  }
+}
+
 test "a forged table that loads only takes the links that its map has" (position: u8, value: u8) {
   bytes = linked_line("..#..", [link(1, 3, 25), link(4, 0, 5)]).to_bytes()
   var forged = copy bytes[..bytes.size - 4]
