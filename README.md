@@ -25,6 +25,7 @@ fn main() {
   loop {
     match paths.next_step(monster, player) {
       :move(direction) => monster = monster.moved(direction)
+      :link(end) => monster = end
       :arrived => return Console.print("caught")
       :unreachable => return Console.print("there's no way through")
     }
@@ -40,36 +41,72 @@ demo/main.stet has a longer example. Build it with `stet build demo/main.stet -o
 |-|-|
 | `Grid.new(width, height, costs, movement)` | Makes a map from a cost of 1 to 255 for each tile, line by line from the top. 0 is a wall. |
 | `Grid.parse(picture, movement)` | Makes a map from text, as above. |
+| `Grid.new(…, links)`, `Grid.parse(…, links)` | Make a map with links, such as stairs. See below. |
+| `grid.link_at(cell)` | Returns the link that starts at a cell, or none. `grid.links` has them all. |
 | `grid.is_open(cell)`, `grid.step_cost(cell, direction)` | Say where a character can stand and step. A table's map is `paths.grid`. |
 | `Table.build(grid)` | Works out all the rows, on all cores. |
-| `paths.next_step(from, goal)` | Returns `:move(direction)`, `:arrived` or `:unreachable`. The goal may change at every step. |
-| `paths.can_reach(from, goal)` | Says whether there's a route, in constant time. |
-| `paths.route(from, goal)` | Returns a whole route's cells and cost, or none. |
+| `paths.next_step(from, goal)` | Returns `:move(direction)`, `:link(end)`, `:arrived` or `:unreachable`. The goal may change at every step. |
+| `paths.can_reach(from, goal)` | Says whether there's a route, in constant time. With links, there may be none back. |
+| `paths.route(from, goal)` | Returns a whole route's cells, its cost and which steps are links, or none. |
 | `paths.run_count()` | Counts the runs, which take four bytes each when saved, and usually two in memory. |
-| `paths.to_bytes()`, `Table.from_bytes(bytes)` | Save and load a table with its map, so that you can build it ahead of time. |
+| `paths.to_bytes()`, `Table.from_bytes(bytes)` | Save and load a table with its map and links, so that you can build it ahead of time. |
 
 Movement is `:four_way` or `:eight_way`. A straight step costs 10 times the tile that it enters, and
 a diagonal one 14 times. A diagonal step can't cut a wall's corner. A table never changes, so any
 number of threads can read it.
 
 Only load tables that you built. A checksum catches damage, but a forged table could give dearer routes
-with no warning, or lead in circles. Then `route` panics, and a loop like the one above never ends.
+with no warning, lead in circles, or go down a drop that has no way on to the goal. In those last two cases `route`
+panics, and a loop like the one above never ends, or is told `:unreachable` midway.
+
+### Stairs, drops and teleporters
+Draw the floors side by side, with walls between them, and join them with links. A link goes one way, so
+stairs are two.
+
+```stet
+import games/firststep { Cell, Grid, Link, Table }
+
+fn main() {
+  (bottom, top) = (Cell { x: 1, y: 0 }, Cell { x: 3, y: 0 })
+  stairs = [Link { start: bottom, end: top, cost: 40 }, Link { start: top, end: bottom, cost: 25 }]
+  paths = Table.build(Grid.parse("..#..", :four_way, stairs))
+
+  route = paths.route(Cell { x: 0, y: 0 }, Cell { x: 4, y: 0 }) else return
+  for i, cell in route.cells {
+    Console.print(if route.link_steps.has(i) { "climb to {cell}" } else { "walk to {cell}" })
+  }
+
+  Console.print("that cost {route.cost}")  // It's 10, 40 and 10.
+}
+```
+
+Taking a link is one step, wherever its ends are. It costs from 1 to 1,000,000, and nothing is added for
+the tile that it lands on. Nobody has to take it, so a character can walk across its start or stop there.
+A map can have 1,000 links, if it has at most 2^28 tiles, and their order makes no difference.
+
+A link is refused if it has an end in a wall or off the map, ends where it starts, has a cost out of
+range, or starts where an earlier one does. The failure is `:bad_link`, with the first such link, its
+index and its fault.
 
 ## How it works
 - **order.stet** splits the map into connected regions, and orders each along a Hilbert curve that
-  goes around walls. Comparing two regions' numbers tells whether a goal is unreachable.
+  goes around walls. Without links, comparing two regions' numbers tells whether a goal is unreachable.
+- **network.stet** gives the regions that links touch one shared order, and a table of which lead to which.
 - **parts.stet** cuts a region in two again and again, along seams that few steps cross.
 - **atlas.stet** keeps the costs across each part. From those, the costs from many tiles to all the
   others take a few matrix products (**matrix.stet**), and no search.
+- **survey.stet** carries those costs through links, with a matrix of the costs from link to link.
 - **outlook.stet** groups the destinations whose costs from the tiles around a part differ by just one
   amount (**patterns.stet**). A group has the same best moves from every tile in the part, so it's
-  only worked out once. A part of 100 tiles has a thousand groups or so.
+  only worked out once. A part of 100 tiles has a thousand groups or so. A link that starts
+  in a part counts as one more tile around it.
 - **moves.stet** finds every best first move to each group, from all the tiles of a small part at once.
 - **compressor.stet** extends each run for as long as some move is best for all of its destinations.
   **rows.stet** shares all of that work among the cores.
 - **runs.stet** packs a run into 32 bits. **shelf.stet** keeps only the low 16, and divides each row into
   pages by the rest, unless the rows are too short for that to save memory. A step's binary search
   (**search.stet**) starts from its destination's page.
+- **link_rows.stet** has the rows of links' starts, which need a fourth bit for their ninth move.
 
 ## Speed and size
 These are eight-way maps, on four cores of an AMD EPYC with AVX-512. The steps are those of 10,000
@@ -93,33 +130,53 @@ walls make it faster. The last three above peaked at 0.2, 0.7 and 1.5 GB. Costs 
 to the next make it about four times slower than on open ground. Use `stet build` for real maps, since
 `stet run` doesn't optimize, and can take 70 times as long.
 
+These were measured on four cores of a slower machine, an Intel Xeon with AVX-512, so the first line
+repeats a map from above. The floors are four of 256 × 256 caves, joined by stairs, drops and teleporters.
+
+| Map | Open tiles | Build | Runs in a row | Saved runs | A step |
+|-|-:|-:|-:|-:|-:|
+| 512 × 512 caves, with no links | 173,726 | 1.0 s | 185 | 129 MB | 120 ns |
+| Four floors, with 50 links | 170,990 | 1.4 s | 349 | 238 MB | 170 ns |
+
+That build peaked at 0.3 GB. All the regions that links touch count as one for a build's time, and a map
+with links takes 2 more bytes for each tile. Each shortcut splits up the destinations, so many cheap ones
+make long rows: with 1,000 teleporters between random tiles, the same floors took 12 s and saved 1.7 GB.
+
 To measure your own machine, build the benchmark with `stet build bench/main.stet -o tmp/bench`, and
-run `tmp/bench 256 eight_way`. bench/zones.stet is a whole server's load: it builds, saves and loads
-nine tables, and takes 180 million steps and 180,000 routes in them. That takes about 6 s and 240 MB.
+run `tmp/bench 256 eight_way`, which ends with the floors. bench/zones.stet is a whole server's load: it
+builds, saves and loads nine tables, and takes 180 million steps and 180,000 routes in them. On the faster
+machine, that takes about 6 s and 240 MB.
 
 ## What's proved
-The claims are in terms of walks.stet, which says what a step and a walk are and what they cost. You can
-import it for claims of your own. The longer proofs are in proofs/.
+The claims are in terms of walks.stet, which says what a step and a walk are and what they cost. A walk
+may mix steps on foot with links. You can import it for claims of your own. The longer proofs are in proofs/.
 
 These hold for every table, whether it was built or loaded, even from forged bytes:
 - **Reach.** `can_reach` is true exactly when some walk leads from the start to the goal. `next_step`
   says `:unreachable` and `route` returns none exactly when it's false, and `next_step` says `:arrived`
   exactly when a character is on a goal that it can reach.
+- **Links.** `next_step` only says `:link(end)` on the start of one of the map's links, and `end` is where
+  that link ends. No link of a map has an end in a wall or off the map.
 - **Moves.** No move leads into a wall, across a wall's corner or off the map, and each row ascends from
   its first destination. Those two hold because every row is checked as a table is made. The check is
   proved to be exact, and no table can skip it. A build that failed it would panic, and a load fails.
 - **Routes.** A route is a walk from the start to the goal that takes `next_step`'s move at each cell,
-  and its cost is the sum of its steps'. `route` always ends, but it isn't proved not to panic.
+  and its cost is the sum of its steps'. `link_steps` lists exactly the steps that are links.
+  `route` always ends, but it isn't proved not to panic.
 - **Steps.** `next_step` always ends and never panics. The compiler checks that it never allocates, but
   only in this package's own build, and not in yours.
 
 These are about parts of the package:
-- `step_cost` allows exactly the steps that the rules do, at their costs.
+- `step_cost` allows exactly the steps that the rules do, at their costs, and `link_at` finds exactly the
+  map's links.
+- The check of a list of links accepts exactly those that the rules do, and keeps them all. That `Grid.new`
+  and `Grid.parse` hand it the list, and which fault is named, are only tested.
 - Packing a run or paging a row loses nothing, and a row is read back as it's stored.
-- In both layouts, the search of a row returns the move of the run that covers the destination that it's
-  given. That `next_step` gives it the goal is only tested.
+- In both layouts, and at a link's start, the search of a row returns the move of the run that covers the
+  destination that it's given. That `next_step` gives it the goal is only tested.
 - Given each destination's best moves, the compressor gives it one of them, and no row that does so has
-  fewer runs. Finding the best moves is only tested.
+  fewer runs. The same goes for the nine moves of a link's start. Finding the best moves, and leaving out
+  the destinations that can't be reached, are only tested.
 - A region's costs get lanes that hold twice the build's bound on its dearest route. That the bound is
   right is only tested.
 - If a table passes bench/audit.stet for a goal, its moves lead there at the lowest cost from every cell
@@ -127,20 +184,24 @@ These are about parts of the package:
 
 ## What's only tested
 **That the stored moves reach the goal, at the lowest cost,** isn't proved, since the code that finds the
-best moves isn't (graph.stet's nodes, parts, atlas, matrix, outlook, patterns and moves.stet). Nor is it
-proved that each row then gets to its own tile, so "fewest runs" is only tested for a whole table.
+best moves isn't (graph.stet's nodes, parts, atlas, matrix, survey, outlook, patterns and moves.stet). Nor is
+it proved that each row then gets to its own tile, so "fewest runs" is only tested for a whole table.
 - An independent model checks the cost and the number of runs for every pair of cells, on all 3 × 3 maps
   of walls and floors, and on random maps of up to 400 tiles. It checks sampled rows in full on maps of
   100 × 100, which take several jobs and pages, and in a corridor of 45,000 tiles, whose rows aren't paged.
-- On 19 maps of up to 512 × 512, 24 goals each pass the audit, and sampled routes cost what a plain search
-  says, with several threads building and reading. The saved bytes have the first version's checksum.
+- The model does the same with links: for every two links on three small maps, on random floors with up to
+  64 links, and for sampled rows and each link's row on two floors of 11,000 tiles in all.
+- On 25 maps of up to 263,000 tiles, 24 goals each pass the audit, and sampled routes cost what a plain
+  search says, with several threads building and reading. Three of them are floors with 50 links, and three
+  have 1,000 links. The 19 without links save bytes with the first version's checksum.
 - A build gives the same rows as a plain search, on random maps of 16 × 16, and on corridors whose costs
   are near the limits of 16-bit lanes. Rows are also right where 16 or 32 bits are just too few. The order
   of destinations matches a plain version too.
 - A build doesn't panic, and nor does `route` on a table that was built, even for 10,000 winding steps.
 - `Grid.parse` reads a picture rightly, a saved table loads unchanged, and a damaged one is refused.
+  A table from before links still loads, and the order of a map's links changes no saved byte.
 - A program that imports the package isn't warned that `next_step` could panic (slow/importer.sh).
 
-No claim or test limits a step's time. The benchmarks measure it.
+No claim or test limits the time of a step, or of `can_reach`. The benchmarks measure it.
 
 Outside `next_step` and `can_reach`, indexes and sums that aren't proved safe are checked at run time.
