@@ -1,6 +1,5 @@
 // Regions as graphs, each cut up into parts, and the links between their nodes.
 
-import arrays
 import parallel
 import ./grid { Cell, Direction, Grid, wall }
 import ./network { Network }
@@ -56,7 +55,7 @@ pub fn Graph.of_network(grid: Grid, order: Order, network: Network) -> Graph {
   }
 
   var jumps = parallel.map(grid.links, link => {
-    spots = arrays.map([link.start, link.end], cell => {
+    spots = [link.start, link.end].map(cell => {
       place = order.places[cell.y * grid.width + cell.x]
       region = network.member(place.region) else panic("a link's regions are members")
       node = regions[region].ranks.find(place.rank) else panic("each rank has a node")
