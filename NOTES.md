@@ -1,7 +1,11 @@
 # Notes
 
 ## Open questions
-None.
+- Should a link's ends be waypoints even where they're in line with the cells around them? The ticket for
+  waypoints says to leave out each cell that's in line. But on `..#..`, with a link from (1, 0) to (3, 0),
+  that leaves just (4, 0) on the way from (0, 0). The character would walk through the wall, or take the
+  link from off its start, against rules 2 and 3. So both ends of each link that a route takes are kept.
+  That goes for a link over open ground too, or the game would show a walk that the character doesn't take.
 
 ## Rules that must always hold
 1. A character that follows the stored moves reaches its goal, at the lowest cost over all mixes of
@@ -16,6 +20,8 @@ None.
    like any other, and a destination that can't be reached from a tile never adds a run to its row.
 6. A step at play time is one binary search in one row. It searches no map and allocates nothing.
 7. The order in which links are listed changes no move and no saved byte.
+8. Waypoints are cells of the route, in its order and ending at its goal, and their cost is the route's.
+   Rules 2 and 3 hold for a character that follows them.
 
 ## Other rules
 - A straight step costs 10 times the cost of the tile that it enters, and a diagonal one 14 times. A
@@ -28,6 +34,7 @@ None.
 - Where several moves are equally good, the table gives whichever makes its row shortest, so a route
   needn't be the straightest of the cheapest ones, or the one with the fewest links. The same map always
   gives the same moves.
+- Asking for waypoints takes about as long as asking for the route.
 - A map has from 1 to 2^29 tiles, or at most 2^28 if it has links, since a packed run has only that many
   bits for its start.
 - Links are checked in the order of their list, so a bad one among the first 1,000 is reported before
