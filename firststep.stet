@@ -32,8 +32,9 @@ pub type Movement = grids.Movement
 // `:link` means to take the link that starts at the character's cell, and says where it ends.
 pub type Step = move(Direction) | link(Cell) | arrived | unreachable
 
-// `cells` are the ones that are entered, so they end with the goal and leave out the start.
-// `link_steps` has the positions in `cells` of those that are entered by a link, in order.
+// `cells` are the ones that are entered, or just the waypoints among them, so they end with the
+// goal and leave out the start. `link_steps` has the positions in `cells` of those that are entered
+// by a link, in order.
 pub data Route { cells: List<Cell>, cost: Int, link_steps: List<Int> = [] }
 
 // A tile's place in the order, and its row's handle on the shelf.
@@ -328,6 +329,36 @@ pub fn Table.route(self, from: Cell, goal: Cell) -> Route? {
   }
 
   panic("a cheapest route enters no tile twice")
+}
+
+// Returns the route with just its turns, both ends of each link that it takes, and its goal. A
+// character walks in a straight line to each one that isn't entered by a link.
+pub fn Table.waypoints(self, from: Cell, goal: Cell) -> Route? {
+  waypoints_of(try @route(from, goal), from)
+}
+
+fn waypoints_of(route: Route, from: Cell) -> Route {
+  var cells = List<Cell>(), link_steps = List<Int>(), before = from
+  for i, cell in route.cells {
+    // No link is left out, so the number so far says which of the route's is next.
+    is_link_end = route.link_steps.get(link_steps.size) == i
+    if is_link_end { link_steps.push(cells.size) }
+    is_link_start = route.link_steps.get(link_steps.size) == i + 1
+    is_goal = i == route.cells.size - 1
+
+    // A link's ends are kept even if they're in line, since that line may go through a wall.
+    if is_link_end or is_link_start or is_goal or is_turn(before, cell, route.cells[i + 1]) {
+      cells.push(cell)
+    }
+
+    before = cell
+  }
+
+  Route { cells, cost: route.cost, link_steps }
+}
+
+fn is_turn(before: Cell, cell: Cell, after: Cell) -> Bool {
+  cell.x - before.x != after.x - cell.x or cell.y - before.y != after.y - cell.y
 }
 
 // The number of runs in all the rows. Each takes four bytes when it's saved.
