@@ -1,11 +1,12 @@
-// Times building and steering, on generated maps.
+// Times building, steering and asking for routes and waypoints, on generated maps.
 
-import firststep { Cell, Movement, Table }
+import firststep { Cell, Movement, Route, Table }
 import random
 import ./maps { Kind }
 
 const monster_count = 10_000
 const tick_count = 200
+const trip_count = 20_000
 
 data Monster { cell: Cell, goal: Cell }
 
@@ -31,6 +32,19 @@ fn time_steps(paths: Table, open_cells: [Cell]) -> F64 {
   (Clock.monotonic() - start).float_seconds() * 1e9 / F64(monster_count * tick_count)
 }
 
+// Describes the average answer's size and time, between cells all over the map.
+fn time_trips(open_cells: [Cell], ask: fn(Cell, Cell) -> Route?) -> Text {
+  var rng = random.new(3), cell_count = 0
+  start = Clock.monotonic()
+  for _ in 0..trip_count {
+    (from, goal) = (open_cells[rng.below(open_cells.size)], open_cells[rng.below(open_cells.size)])
+    if ask(from, goal) is some(route) { cell_count += route.cells.size }
+  }
+
+  micros = (Clock.monotonic() - start).float_seconds() * 1e6 / F64(trip_count)
+  "{cell_count / trip_count} cells in {micros.to_fixed(1)} us"
+}
+
 fn measure(kind: Kind, side: Size, movement: Movement) {
   grid = maps.generate(kind, side, movement)
   open_cells =
@@ -48,6 +62,8 @@ fn measure(kind: Kind, side: Size, movement: Movement) {
     "{runs_per_row.to_fixed(1)} runs a row",
     "{megabytes.to_fixed(1)} MB",
     "{time_steps(paths, open_cells).to_fixed(0)} ns a step",
+    "a route has {time_trips(open_cells, (from, goal) => paths.route(from, goal))}",
+    "its waypoints {time_trips(open_cells, (from, goal) => paths.waypoints(from, goal))}",
   ]
 
   Console.print("{kind.name}: {columns.join(", ")}")
