@@ -104,6 +104,46 @@ pub spec fn cost_of_walk(grid: Grid, cells: [Cell], link_steps: [Int]) -> Int {
     }
 }
 
+// Whether a cell lies on the straight line between two others: it's in line with them, and they're
+// on opposite sides of it.
+pub spec fn is_between(before: Cell, cell: Cell, after: Cell) -> Bool {
+  (in_x, in_y) = (cell.x - before.x, cell.y - before.y)
+  (out_x, out_y) = (after.x - cell.x, after.y - cell.y)
+  in_x * out_y == in_y * out_x and in_x * out_x + in_y * out_y > 0
+}
+
+// Whether one of a walk's steps ends at a waypoint, which is the goal, an end of a link or a turn.
+pub spec fn ends_at_waypoint(cells: [Cell], link_steps: [Int], step: Int) -> Bool {
+  0 <= step < cells.size - 1
+    and (step == cells.size - 2
+      or link_steps.has(step)
+      or link_steps.has(step + 1)
+      or not is_between(cells[step], cells[step + 1], cells[step + 2]))
+}
+
+// Whether one or more steps, all in the same direction, lead from one cell to the other.
+pub spec fn is_clear_line(grid: Grid, from: Cell, to: Cell) -> Bool {
+  decreases (to.x - from.x).abs() + (to.y - from.y).abs()
+
+  (dx, dy) = (to.x - from.x, to.y - from.y)
+  before = Cell { x: to.x - dx.sign(), y: to.y - dy.sign() }
+  (dx == 0 or dy == 0 or dx.abs() == dy.abs())
+    and is_step(grid, before, to)
+    and (before == from or is_clear_line(grid, from, before))
+}
+
+// Whether a character can go to each of these cells from the one before: by a link where
+// `link_steps` says so, and otherwise in a straight line.
+pub spec fn can_follow(grid: Grid, stops: [Cell], link_steps: [Int]) -> Bool {
+  every i in 1..stops.size {
+    if link_steps.has(i - 1) {
+      is_link(grid, stops[i - 1], stops[i])
+    } else {
+      is_clear_line(grid, stops[i - 1], stops[i])
+    }
+  }
+}
+
 // Whether some mix of walking and links leads from one cell to the other.
 pub spec fn is_reachable(grid: Grid, from: Cell, goal: Cell) -> Bool {
   opaque
