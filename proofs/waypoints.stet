@@ -33,17 +33,10 @@ spec fn ends_line(grid: Grid, stop: Cell, before: Cell, cell: Cell) -> Bool {
     and (cell.y - stop.y).sign() == cell.y - before.y
 }
 
-proof fn line_starts(grid: Grid, stop: Cell, cell: Cell) {
-  require walks.is_step(grid, stop, cell)
-  claim ends_line(grid, stop, stop, cell)
-}
-
 proof fn line_goes_on(grid: Grid, stop: Cell, before: Cell, cell: Cell, after: Cell) {
   require ends_line(grid, stop, before, cell)
   require walks.is_step(grid, cell, after) and walks.is_between(before, cell, after)
   claim ends_line(grid, stop, cell, after)
-
-  prove after.x - cell.x == cell.x - before.x and after.y - cell.y == cell.y - before.y
 }
 
 // Each step on foot ends a clear line from the waypoint before it.
@@ -57,9 +50,7 @@ proof fn step_ends_line(grid: Grid, route: Route, from: Cell, goal: Cell, step: 
 
   claim ends_line(grid, stop, walk[step], walk[step + 1])
 
-  if step == 0 or walks.ends_at_waypoint(walk, route.link_steps, step - 1) {
-    line_starts(grid, walk[step], walk[step + 1])
-  } else {
+  if step > 0 and not walks.ends_at_waypoint(walk, route.link_steps, step - 1) {
     step_ends_line(grid, route, from, goal, step - 1)
     line_goes_on(grid, stop, walk[step - 1], walk[step], walk[step + 1])
   }
@@ -102,7 +93,6 @@ proof fn waypoints_can_be_followed(
   } by {
     step = kept[i - 1]
     kept_steps_only_grow(route, from, route.cells.size, i - 1)
-    prove last_stop(route, from, step) == stops[i - 1]
     if not route.link_steps.has(step) { step_ends_line(grid, route, from, goal, step) }
   }
 }
