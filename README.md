@@ -48,6 +48,7 @@ demo/main.stet has a longer example. Build it with `stet build demo/main.stet -o
 | `paths.next_step(from, goal)` | Returns `:move(direction)`, `:link(end)`, `:arrived` or `:unreachable`. The goal may change at every step. |
 | `paths.can_reach(from, goal)` | Says whether there's a route, in constant time. With links, there may be none back. |
 | `paths.route(from, goal)` | Returns a whole route's cells, its cost and which steps are links, or none. |
+| `paths.waypoints(from, goal)` | Returns that route with just its turns, or none. See below. |
 | `paths.run_count()` | Counts the runs, which take four bytes each when saved, and usually two in memory. |
 | `paths.to_bytes()`, `Table.from_bytes(bytes)` | Save and load a table with its map and links, so that you can build it ahead of time. |
 
@@ -87,6 +88,31 @@ A map can have 1,000 links, if it has at most 2^28 tiles, and their order makes 
 A link is refused if it has an end in a wall or off the map, ends where it starts, has a cost out of
 range, or starts where an earlier one does. The failure is `:bad_link`, with the first such link, its
 index and its fault.
+
+### Waypoints
+To send a route to players, ask for its waypoints, which leave out the cells that only say "keep going".
+
+```stet
+import games/firststep { Cell, Grid, Link, Table }
+
+fn main() {
+  stairs = Link { start: Cell { x: 0, y: 2 }, end: Cell { x: 2, y: 2 }, cost: 25 }
+  paths = Table.build(Grid.parse(".#.\n.#.\n.#.", :four_way, [stairs]))
+
+  waypoints = paths.waypoints(Cell { x: 0, y: 0 }, Cell { x: 2, y: 0 }) else return
+  for i, cell in waypoints.cells {
+    // This walks to (0, 2), climbs to (2, 2) and walks to (2, 0).
+    Console.print(if waypoints.link_steps.has(i) { "climb to {cell}" } else { "walk to {cell}" })
+  }
+
+  Console.print("that cost {waypoints.cost}")  // It's 20, 25 and 20.
+}
+```
+
+The waypoints are the route's turns, both ends of each link that it takes, and its goal, but never its
+start. A link's ends are kept even if they're in line with the cells around them. `link_steps` has the
+positions of the waypoints that are reached by a link, and the character walks in a straight line to any
+other. One that's already on its goal gets no cells at a cost of 0, and none means that there's no route.
 
 ## How it works
 - **order.stet** splits the map into connected regions, and orders each along a Hilbert curve that
@@ -142,6 +168,9 @@ That build peaked at 0.3 GB. All the regions that links touch count as one for a
 with links takes 2 more bytes for each tile. Each shortcut splits up the destinations, so many cheap ones
 make long rows: with 1,000 teleporters between random tiles, the same floors took 12 s and saved 1.7 GB.
 
+On the 256 × 256 maps, asking for waypoints takes 5 to 20% longer than asking for the route. A route across
+the four floors has 154 cells on average, and 28 waypoints.
+
 To measure your own machine, build the benchmark with `stet build bench/main.stet -o tmp/bench`, and
 run `tmp/bench 256 eight_way`, which ends with the floors. bench/zones.stet is a whole server's load: it
 builds, saves and loads nine tables, and takes 180 million steps and 180,000 routes in them. On the faster
@@ -163,6 +192,11 @@ These hold for every table, whether it was built or loaded, even from forged byt
 - **Routes.** A route is a walk from the start to the goal that takes `next_step`'s move at each cell,
   and its cost is the sum of its steps'. `link_steps` lists exactly the steps that are links.
   `route` always ends, but it isn't proved not to panic.
+- **Waypoints.** Of the cells that a route enters, they're exactly the turns, the ends of the links that it
+  takes and the goal, in order, and their cost is the route's. `link_steps` lists exactly those that it
+  enters by a link. A character that follows them is on each link's start when it takes it, and gets to
+  each other waypoint by a straight line of allowed steps. `waypoints` returns none exactly when `route`
+  does. It too always ends, but isn't proved not to panic.
 - **Steps.** `next_step` always ends and never panics. The compiler checks that it never allocates, but
   only in this package's own build, and not in yours.
 
@@ -198,10 +232,12 @@ it proved that each row then gets to its own tile, so "fewest runs" is only test
   are near the limits of 16-bit lanes. Rows are also right where 16 or 32 bits are just too few. The order
   of destinations matches a plain version too.
 - A build doesn't panic, and nor does `route` on a table that was built, even for 10,000 winding steps.
+- `waypoints` doesn't panic either, and filling in the lines between them gives the whole route back, on
+  random maps with and without links.
 - `Grid.parse` reads a picture rightly, a saved table loads unchanged, and a damaged one is refused.
   A table from before links still loads, and the order of a map's links changes no saved byte.
 - A program that imports the package isn't warned that `next_step` could panic (slow/importer.sh).
 
-No claim or test limits the time of a step, or of `can_reach`. The benchmarks measure it.
+No claim or test limits the time of a step, of `can_reach` or of `waypoints`. The benchmarks measure it.
 
 Outside `next_step` and `can_reach`, indexes and sums that aren't proved safe are checked at run time.
