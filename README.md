@@ -177,42 +177,47 @@ builds, saves and loads nine tables, and takes 180 million steps and 180,000 rou
 machine, that takes about 6 s and 240 MB.
 
 ## What's proved
+Which goals can be reached is proved, and so is that each move is allowed. That the moves get to the goal,
+and at the lowest cost, is only tested.
+
 The claims are in terms of walks.stet, which says what a step and a walk are and what they cost. A walk
 may mix steps on foot with links. You can import it for claims of your own. The longer proofs are in proofs/.
 
-These hold for every table, whether it was built or loaded, even from forged bytes:
-- **Reach.** `can_reach` is true exactly when some walk leads from the start to the goal. `next_step`
-  says `:unreachable` and `route` returns none exactly when it's false, and `next_step` says `:arrived`
-  exactly when a character is on a goal that it can reach.
+These hold for every table, whether it was built or loaded, even from forged bytes. They're about the table's
+own map, `paths.grid`. That this is the map that you gave or saved is only tested.
+- **Reach.** `can_reach` is true exactly when some walk leads from the start to the goal. When it's false,
+  and only then, `next_step` says `:unreachable`, and `route` and `waypoints` return none. `next_step` says
+  `:arrived` exactly when the start and the goal are the same open tile.
 - **Links.** `next_step` only says `:link(end)` on the start of one of the map's links, and `end` is where
   that link ends. No link of a map has an end in a wall or off the map.
-- **Moves.** No move leads into a wall, across a wall's corner or off the map, and each row ascends from
-  its first destination. Those two hold because every row is checked as a table is made. The check is
-  proved to be exact, and no table can skip it. A build that failed it would panic, and a load fails.
-- **Routes.** A route is a walk from the start to the goal that takes `next_step`'s move at each cell,
-  and its cost is the sum of its steps'. `link_steps` lists exactly the steps that are links.
-  `route` always ends, but it isn't proved not to panic.
+- **Moves.** No move leads into a wall, across a wall's corner or off the map. Every build and load checks
+  all of its moves, and that check is proved to catch any bad one. A build would then panic, and a load
+  would fail.
+- **Steps.** `next_step` always ends and never panics. The compiler checks that it never allocates, but
+  only in this package's own build, and not in yours.
+- **Routes.** A route takes `next_step`'s move at each cell from the start on, and its cost is the sum of
+  its steps'. `link_steps` lists exactly the steps that are links.
 - **Waypoints.** Of the cells that a route enters, they're exactly the turns, the ends of the links that it
   takes and the goal, in order, and their cost is the route's. `link_steps` lists exactly those that it
   enters by a link. A character that follows them is on each link's start when it takes it, and gets to
-  each other waypoint by a straight line of allowed steps. `waypoints` returns none exactly when `route`
-  does. It too always ends, but isn't proved not to panic.
-- **Steps.** `next_step` always ends and never panics. The compiler checks that it never allocates, but
-  only in this package's own build, and not in yours.
+  each other waypoint by a straight line of allowed steps.
+
+`route` and `waypoints` never run forever. That a route gets to its goal is checked on every call of either,
+and they panic if it doesn't. A loop of your own over `next_step` has no such check.
 
 These are about parts of the package:
 - `step_cost` allows exactly the steps that the rules do, at their costs, and `link_at` finds exactly the
   map's links.
 - The check of a list of links accepts exactly those that the rules do, and keeps them all. That `Grid.new`
   and `Grid.parse` hand it the list, and which fault is named, are only tested.
-- Packing a run or paging a row loses nothing, and a row is read back as it's stored.
-- In both layouts, and at a link's start, the search of a row returns the move of the run that covers the
-  destination that it's given. That `next_step` gives it the goal is only tested.
-- Given each destination's best moves, the compressor gives it one of them, and no row that does so has
-  fewer runs. The same goes for the nine moves of a link's start. Finding the best moves, and leaving out
-  the destinations that can't be reached, are only tested.
-- A region's costs get lanes that hold twice the build's bound on its dearest route. That the bound is
-  right is only tested.
+- Packing a row to save memory loses nothing, and a row is read back as it's stored.
+- The search of a row finds the move that's stored for the destination that it's given. That `next_step`
+  searches the right row for the right goal, and returns that move, is only tested.
+- Given each destination's best moves, the compressor gives it one of them, in the fewest runs possible for
+  that order of destinations. The same goes for the row of a link's start. Finding the best moves, and leaving
+  out the destinations that can't be reached, are only tested.
+- A build adds up costs in numbers that can hold twice its estimate of the dearest route. That the estimate
+  is never too low is only tested.
 - If a table passes bench/audit.stet for a goal, its moves lead there at the lowest cost from every cell
   that can reach it. Only tests run that audit.
 
