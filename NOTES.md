@@ -1,11 +1,7 @@
 # Notes
 
 ## Open questions
-- Should a link's ends be waypoints even where they're in line with the cells around them? The ticket for
-  waypoints says to leave out each cell that's in line. But on `..#..`, with a link from (1, 0) to (3, 0),
-  that leaves just (4, 0) on the way from (0, 0). The character would walk through the wall, or take the
-  link from off its start, against rules 2 and 3. So both ends of each link that a route takes are kept.
-  That goes for a link over open ground too, or the game would show a walk that the character doesn't take.
+None.
 
 ## Rules that must always hold
 1. A character that follows the stored moves reaches its goal, at the lowest cost over all mixes of
@@ -22,6 +18,13 @@
 7. The order in which links are listed changes no move and no saved byte.
 8. Waypoints are cells of the route, in its order and ending at its goal, and their cost is the route's.
    Rules 2 and 3 hold for a character that follows them.
+9. Both ends of each link that a route takes are waypoints, in line or not, and over open ground too. But
+   the route's own start is never one.
+10. A build with a limit is refused exactly when its table would have more runs than that, on any number
+    of cores.
+11. A table that fits its limit has the same moves and saved bytes as one that's built with none.
+12. A refusal comes early. Beyond the working space that the map needs anyway, its memory grows with the
+    limit, and not with the table that would have been built.
 
 ## Other rules
 - A straight step costs 10 times the cost of the tile that it enters, and a diagonal one 14 times. A
@@ -35,6 +38,7 @@
   needn't be the straightest of the cheapest ones, or the one with the fewest links. The same map always
   gives the same moves.
 - Asking for waypoints takes about as long as asking for the route.
+- A limit that the table fits adds little to a build's time.
 - A map has from 1 to 2^29 tiles, or at most 2^28 if it has links, since a packed run has only that many
   bits for its start.
 - Links are checked in the order of their list, so a bad one among the first 1,000 is reported before
