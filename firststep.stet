@@ -37,6 +37,12 @@ pub type Step = move(Direction) | link(Cell) | arrived | unreachable
 // by a link, in order.
 pub data Route { cells: List<Cell>, cost: Int, link_steps: List<Int> = [] }
 
+pub data TooManyRuns { limit: Int }
+
+TooManyRuns is Shown {
+  fn text(self) -> Text { "the table would have too many runs: the limit is {@limit}" }
+}
+
 // A tile's place in the order, and its row's handle on the shelf.
 data Seat { region: u32, rank: u32 where it < grids.max_tiles, row: u32 }
 
@@ -178,6 +184,13 @@ pub fn Table.build(take grid: Grid) -> Table {
     tile => found[tile].run_count,
     (tile, edit out) => shelves[found[tile].shelf].read(found[tile].handle, edit out),
   ) else panic("a build gives each destination an allowed move")
+}
+
+// The same, unless the table's `run_count` would be above the limit.
+pub fn Table.build_within(take grid: Grid, run_limit: Int) -> Table fails TooManyRuns {
+  paths = Table.build(grid)
+  if paths.run_count() > run_limit { fail TooManyRuns { limit: run_limit } }
+  paths
 }
 
 fn rows_and_tiles(take regions: Graph) -> (List<Batch>, List<u32>) {

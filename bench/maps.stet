@@ -129,3 +129,14 @@ fn maze(side: Size, edit rng: Rng) -> List<u8> {
 
   costs
 }
+
+// Two combs of plain floor whose teeth interlock. The tiles between them cost `barrier`.
+pub fn combs(width: Size, height: Size, barrier: u8) -> Grid {
+  costs = List.filled_by(width * height, tile => {
+    (x, y) = (tile % width, tile / width)
+    is_tooth = y % 4 == 0 and x < width - 2 or y % 4 == 2 and x > 1
+    if x == 0 or x == width - 1 or is_tooth { 1 } else { barrier }
+  })
+
+  Grid.new(width, height, costs, :four_way)
+}
