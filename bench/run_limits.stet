@@ -1,6 +1,7 @@
 // Checks builds that have a limit on their runs, on full-size maps.
 
-import firststep { Grid, Table, TooManyRuns }
+import firststep { Cell, Grid, Table, TooManyRuns }
+import tasks
 import ./maps
 
 const server_limit = 50_000_000
@@ -33,4 +34,19 @@ fn check_combs() {
   check_refused(maps.combs(256, 256, 255), server_limit)
 }
 
-fn main() { check_combs() }
+// Fails if the refusal takes more than `memory` bytes. An isolated build runs on one core.
+fn check_refused_early(grid: Grid, limit: Int, memory: Int) {
+  tasks.isolated(limits: tasks.Limits { memory }, () => check_refused(grid, limit))
+}
+
+fn check_server_carries_on() {
+  check_refused_early(maps.combs(32, 24_000, 255), server_limit, 1_000_000_000)
+  paths = Table.build_within(Grid.parse("...", :four_way), server_limit)
+  step = paths.next_step(Cell { x: 0, y: 0 }, Cell { x: 2, y: 0 })
+  if step != :move(:east) { panic("the next map's first step is {step}") }
+}
+
+fn main() {
+  check_combs()
+  check_server_carries_on()
+}
