@@ -10,12 +10,13 @@ part saving, proofs/firststep, proofs/waypoints
 import crc
 import cursor
 import parallel
+import ./budget { Budget, Piece }
 import ./graph { Graph }
 import ./grid as grids
 import ./link_rows { LinkRun }
 import ./network as networks { Network }
 import ./order as orders { Order, no_region }
-import ./rows { Batch }
+import ./rows { Draft }
 import ./runs { Rank, Run }
 import ./shelf { Shape, Shelf }
 import ./walks { is_allowed, is_reachable }
@@ -141,25 +142,23 @@ fn are_usable(grid: Grid, order: Order, network: Network, of_links: [List<LinkRu
 // The time that this takes grows a little more slowly than the square of the tiles in a region,
 // or in all the regions that links join.
 pub fn Table.build(take grid: Grid) -> Table {
+  Table.build_within(grid, Int.max_value()) catch _ {
+    panic("a table has at most one run for each pair of tiles")
+  }
+}
+
+// The same, unless the table's `run_count` would be above the limit. It then stops early, having
+// kept at most twice that many runs.
+pub fn Table.build_within(take grid: Grid, run_limit: Int) -> Table fails TooManyRuns {
   order = Order.of(grid)
   network = Network.of(grid, order)
-  var built = parallel.map(order.regions, tiles => {
-    if tiles.size == 1 or network.member(order.places[tiles[0]].region) is not none {
-      return ([], [])
-    }
-
-    rows_and_tiles(Graph.of_region(grid, tiles, order.places))
-  })
-
-  // The network's rows are built together, and go in the place of its first member's.
-  if network.regions.first() is some(region) {
-    built[region] = rows_and_tiles(Graph.of_network(grid, order, network))
-  }
+  built = find_rows(grid, order, network, run_limit) else fail TooManyRuns { limit: run_limit }
 
   var shelves = List<Shelf>(), found = List.filled(grid.costs.size, Found {})
   var of_links = List.filled(grid.links.size, List<LinkRun>())
-  for (batches, tiles) in take built {
-    for batch in take batches {
+  for piece in take built {
+    Section { draft, tiles, .. } = take piece.found
+    for batch in take draft.into_batches() {
       for (i, row) in batch.link_rows {
         of_links[grid.link_number(tiles[batch.start + i]) else panic("a link starts there")] = row
       }
@@ -186,16 +185,38 @@ pub fn Table.build(take grid: Grid) -> Table {
   ) else panic("a build gives each destination an allowed move")
 }
 
-// The same, unless the table's `run_count` would be above the limit.
-pub fn Table.build_within(take grid: Grid, run_limit: Int) -> Table fails TooManyRuns {
-  paths = Table.build(grid)
-  if paths.run_count() > run_limit { fail TooManyRuns { limit: run_limit } }
-  paths
-}
+// The work on one region's rows, or on all of the network's if that's its first member. `tiles` has
+// the tile of each node.
+data Section { region: u32, draft: Draft = Draft.new(), tiles: List<u32> = [] }
 
-fn rows_and_tiles(take regions: Graph) -> (List<Batch>, List<u32>) {
-  batches = rows.rows_of(regions)
-  (batches, take regions.tiles)
+// Works out all of a map's rows, unless they have more runs than the limit.
+fn find_rows(grid: Grid, order: Order, network: Network, run_limit: Int) -> List<Piece<Section>>? {
+  if run_limit < 0 { return none }
+
+  var pieces = List<Piece<Section>>()
+  if network.regions.first() is some(region) {
+    pieces.push(Piece.new(network.rank_count(order, region), Section { region }))
+  }
+
+  for number, tiles in order.regions {
+    region = u32(number)
+    if tiles.size == 1 or network.member(region) is not none { continue }
+    pieces.push(Piece.new(tiles.size, Section { region }))
+  }
+
+  run_count = Budget.of(run_limit).spend(edit pieces, (_, edit section, share) => {
+    regions = if network.member(section.region) is none {
+      Graph.of_region(grid, order.regions[section.region], order.places)
+    } else {
+      Graph.of_network(grid, order, network)
+    }
+
+    counted = section.draft.fill(regions, share)
+    section.tiles = take regions.tiles
+    counted
+  })
+
+  if run_count > run_limit { none } else { pieces }
 }
 
 // Where a build has put a tile's row, if it has any runs.

@@ -3,8 +3,8 @@
 // Each job takes one large part, and finds its outlook from scratch. It then splits that again and
 // again, down to batches of sources that are small enough to have a vector lane each.
 
-import parallel
 import ./atlas { Atlas }
+import ./budget { Budget, Piece }
 import ./compressor { Compressor }
 import ./graph { Graph, Node, opposite }
 import ./link_rows { LinkRun }
@@ -28,12 +28,28 @@ pub data Batch {
   link_rows: List<(Size, List<LinkRun>)>,
 }
 
-// Returns batches that have the row of each node with a way out between them, in the order of the
-// nodes.
-pub fn rows_of(graph: Graph, limits: Limits = Limits {}) -> List<Batch> {
+fn Batch.run_count(self) -> Size { @shelf.run_count() + @link_rows.sum(((_, row)) => row.size) }
+
+// The rows of a graph that have been found so far, by each of its jobs.
+pub type Draft { jobs: List<Piece<List<Batch>>> = [] }
+
+pub fn Draft.new() -> Draft { Draft {} }
+
+// Carries on with a graph's rows, and returns the number of their runs. If that's above the
+// budget's limit, it has stopped early, and there may be more.
+pub fn Draft.fill(edit self, graph: Graph, budget: Budget, limits: Limits = Limits {}) -> Int {
   longest = longest_route_bound(graph)
-  if longest < 1 << 15 { return batches_of<u16>(graph, limits) }
-  if longest < 1 << 31 { batches_of<u32>(graph, limits) } else { batches_of<u64>(graph, limits) }
+  if longest < 1 << 15 { return @fill_using<u16>(graph, budget, limits) }
+  if longest < 1 << 31 { return @fill_using<u32>(graph, budget, limits) }
+  @fill_using<u64>(graph, budget, limits)
+}
+
+// Once it's full, these have the row of each node with a way out between them, in the order of the
+// nodes.
+pub fn Draft.into_batches(take self) -> List<Batch> {
+  var batches = List<Batch>()
+  for job in take @jobs { batches.append(take job.found) }
+  batches
 }
 
 // Returns a cost that no cheapest route is above, even from a link's lane. Whatever can be reached
@@ -74,7 +90,7 @@ fn longest_walk_bound(nodes: [Node]) -> Int {
   most_out + most_in
 }
 
-fn batches_of<T: Cost>(graph: Graph, limits: Limits) -> List<Batch> {
+fn Draft.fill_using<T: Cost>(edit self, graph: Graph, budget: Budget, limits: Limits) -> Int {
   // Patterns compares differences of costs, which may be negative, so they take one more bit.
   proved require 2 * longest_route_bound(graph) < T.no_route().widened()
 
@@ -92,44 +108,57 @@ fn batches_of<T: Cost>(graph: Graph, limits: Limits) -> List<Batch> {
     }
   }
 
-  var batches = List<Batch>()
-  found = parallel.map(jobs, ((home, part)) => {
-    region = graph.regions[home]
-    var job = Job { first_node: region.first, rank_count: graph.tiles.size }
-    job.add_part(part, Outlook.of(part, home, costs), region.nodes, limits)
-    take job.batches
-  })
+  if @jobs.is_empty() {
+    @jobs = jobs.map(((_, part)) => Piece.new(part.end - part.start, List<Batch>()))
+  }
 
-  for more in take found { batches.append(more) }
-  batches
+  budget.spend(edit @jobs, (number, edit batches, share) => {
+    (home, part) = jobs[number]
+    region = graph.regions[home]
+    var job = Job {
+      first_node: region.first,
+      rank_count: graph.tiles.size,
+      run_limit: share.limit,
+      resume_at: part.start + batches.sum(batch => batch.handles.size),
+      run_count: batches.sum(batch => batch.run_count()),
+    }
+
+    job.add_part(edit batches, part, Outlook.of(part, home, costs), region.nodes, limits)
+    job.run_count
+  })
 }
 
-// `first_node` is where the nodes of the job's region begin among its graph's.
+// `first_node` is where the nodes of the job's region begin among its graph's. The job's nodes
+// before `resume_at` got their rows in an earlier round.
 data Job {
   first_node: Size,
   rank_count: Size,
-  batches: List<Batch> = [],
+  run_limit: Int,
+  resume_at: Size,
+  run_count: Int,
   compressor: Compressor = Compressor.new(),
 }
 
 // allow(may-not-terminate): it follows the tree of parts
 fn Job.add_part<T: Cost>(
   edit self,
+  edit batches: List<Batch>,
   part: Atlas<T>,
   take view: Outlook<T>,
   nodes: [Node],
   limits: Limits,
 ) {
+  if part.end <= @resume_at or @run_count > @run_limit { return }
   if not part.is_within(limits.batch) {
     for side, half_view in take view.split(part, nodes) {
-      @add_part(part.halves[side], half_view, nodes, limits)
+      @add_part(edit batches, part.halves[side], half_view, nodes, limits)
     }
 
     return
   }
 
   best = moves.best_moves(view, part, nodes)
-  for start in part.start..part.end by lane_count {
+  for start in max(part.start, @resume_at)..part.end by lane_count {
     size = min(lane_count, part.end - start)
     @compressor.run(best.walking, start - part.start, size, view.stretches)
     var shapes = List.filled_by(size, lane => Shape {
@@ -149,6 +178,12 @@ fn Job.add_part<T: Cost>(
       shapes,
       (lane, edit out) => out.copy_from(@compressor.row(lane)[..out.size]),
     ) else panic("a compressed row ascends from rank 0")
-    @batches.push(Batch { start: @first_node + start, shelf, shapes, handles, link_rows: of_links })
+    batch = Batch { start: @first_node + start, shelf, shapes, handles, link_rows: of_links }
+
+    // A batch that doesn't fit is counted but not kept, since one from each job could take
+    // gigabytes.
+    @run_count += batch.run_count()
+    if @run_count > @run_limit { return }
+    batches.push(batch)
   }
 }

@@ -7,6 +7,18 @@ import ./order { Order }
 import ./parts { Part, max_leaf_size }
 import ./runs { MoveSet, Run, any_move, pack }
 
+fn rows_of(graph: Graph, limits: Limits = Limits {}) -> List<Batch> {
+  var draft = Draft.new()
+  _ = draft.fill(graph, Budget.of(Int.max_value()), limits)
+  draft.into_batches()
+}
+
+fn batches_of<T: Cost>(graph: Graph, limits: Limits) -> List<Batch> {
+  var draft = Draft.new()
+  _ = draft.fill_using<T>(graph, Budget.of(Int.max_value()), limits)
+  draft.into_batches()
+}
+
 fn plain_compress(best: [MoveSet]) -> List<Run> {
   var row = List<Run>(), start = 0, common = any_move
   for rank, moves in best {
@@ -215,4 +227,30 @@ test "no cheapest route by links costs as much as the bound that picks the width
   for from in linked.tiles {
     expect lowest[from].all(cost => cost == model.no_route or cost + turn_back_cost <= bound)
   }
+}
+
+test "a draft keeps to each budget, and has the same rows however often it's stopped" (
+  movement: Movement,
+  seed: Int,
+) {
+  set_time_limit(120s)
+  var rng = random.new(seed)
+  floors = model.random_floors(20, 14, movement, edit rng)
+  grid = model.with_random_links(floors, 1 << rng.between(0, 4), edit rng)
+  if grid.links.is_empty() { return }
+  order = Order.of(grid)
+  linked = Graph.of_network(grid, order, Network.of(grid, order))
+  limits = Limits { job: 1 << rng.between(4, 9), batch: 1 << rng.between(4, 8) }
+  whole = rows_of(linked, limits)
+  run_count = whole.sum(batch => batch.run_count())
+
+  var draft = Draft.new(), limit = 0
+  while limit < run_count {
+    expect limit < draft.fill(linked, Budget.of(limit), limits) <= run_count
+    expect draft.jobs.sum(job => job.found.sum(batch => batch.run_count())) <= 2 * limit
+    limit += rng.between(1, run_count.ceil_div(2))
+  }
+
+  expect draft.fill(linked, Budget.of(run_count), limits) == run_count
+  expect draft.into_batches() == whole
 }
