@@ -20,6 +20,10 @@ pub fn Budget.of(limit: Int) -> Budget {
 fn Budget.share(self, own: Int, counted: Int, size: Int, all: Int) -> Budget {
   require 0 <= own <= counted <= @limit and 0 < size <= all
 
+  // A piece can keep what it has, and the shares of a round come to no more than the room that's
+  // left.
+  claim own <= result.limit and (result.room - own) * all <= (@room - counted) * size
+
   room = own + ((@room - counted).mul_div(size, all, :floor) else never)
   Budget { limit: min(room, own + (@limit - counted)), room }
 }
@@ -38,6 +42,9 @@ pub fn Budget.spend<T>(
   edit pieces: [Piece<T>],
   work: pure fn(Size, edit T, Budget) -> Int,
 ) -> Int {
+  claim result == pieces.sum(piece => piece.run_count)
+  claim result > @limit or every piece in pieces { piece.is_done }
+
   // One round will do if the limit allows a run from each source to each other one.
   is_ample = pieces.sum(piece => piece.size).pow(2) <= @limit
   var counted = pieces.sum(piece => piece.run_count), end: Size = 0
