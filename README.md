@@ -44,7 +44,8 @@ demo/main.stet has a longer example. Build it with `stet build demo/main.stet -o
 | `Grid.new(…, links)`, `Grid.parse(…, links)` | Make a map with links, such as stairs. See below. |
 | `grid.link_at(cell)` | Returns the link that starts at a cell, or none. `grid.links` has them all. |
 | `grid.is_open(cell)`, `grid.step_cost(cell, direction)` | Say where a character can stand and step. A table's map is `paths.grid`. |
-| `Table.build(grid)` | Works out all the rows, on all cores. |
+| `Table.build(grid)` | Works out all the rows, on all cores. Some maps take more memory than a machine has. |
+| `Table.build_within(grid, run_limit)` | The same, but fails early if the table would have too many runs. See below. |
 | `paths.next_step(from, goal)` | Returns `:move(direction)`, `:link(end)`, `:arrived` or `:unreachable`. The goal may change at every step. |
 | `paths.can_reach(from, goal)` | Says whether there's a route, in constant time. With links, there may be none back. |
 | `paths.route(from, goal)` | Returns a whole route's cells, its cost and which steps are links, or none. |
@@ -59,6 +60,50 @@ number of threads can read it.
 Only load tables that you built. A checksum catches damage, but a forged table could give dearer routes
 with no warning, lead in circles, or go down a drop that has no way on to the goal. In those last two cases `route`
 panics, and a loop like the one above never ends, or is told `:unreachable` midway.
+
+### Limiting a build
+A map's size doesn't say how large its table will be, and a build that runs out of memory ends the program.
+These make a build dearer:
+- **Dear tiles as barriers.** Two interlocking combs on a four-way map of 256 × 256 have 2,570 MB of saved runs
+  if the tiles between them cost 255, and 0.6 MB if those are walls.
+- **Smooth changes of cost.** An eight-way hill of 256 × 256, whose costs fall from 255 in the middle to 1 at a
+  corner, has 213 MB. Open ground has 10 MB, and builds ten times as fast.
+- **A very dear link.** One at 1,000,000 took 512 × 512 of eight-way open ground from 2 s to 6 s, though it added
+  no run.
+
+So give a server's builds a limit, which is the most runs that a table may have.
+
+```stet
+import games/firststep { Grid, Table, TooManyRuns }
+
+fn main() {
+  grid = Grid.parse("...", :four_way)
+  paths = Table.build_within(grid, run_limit: 50_000_000) catch TooManyRuns(refusal) {
+    return Console.print("this map needs more than {refusal.limit} runs")
+  }
+
+  Console.print("it has {paths.run_count()} runs")
+}
+```
+
+The build fails exactly when `run_count()` would be above the limit, so a negative one refuses every map. A
+table that fits is the same as one with no limit. The limit isn't saved.
+
+**To choose a limit,** take the memory that one build may use, set aside the working space below, and allow
+8 bytes for each run. That holds whether the map is built or refused. With 3 GB, of which 2.6 GB is set aside, the
+limit is 50,000,000.
+
+**A limit doesn't cover:**
+- **Working space,** which grows with the map and with the number of cores, and which dear tiles add to. On four
+  cores, combs with barriers of 255 take about 0.3 GB at 256 × 256, 1.2 GB at 32 × 24,000, and 2.5 GB at
+  1024 × 1024. Open ground of 2048 × 2048 takes 5 GB, and each small region about 1 KB. So limit your maps'
+  size too, and measure your largest.
+- **Time.** With the limit above, those three combs are refused in 0.5, 2 and 8 s. A map with a very dear link
+  may fit, and be as slow as ever.
+- **Other memory,** such as that of other builds and tables, of `to_bytes`, or of loading a table.
+
+On four cores, a limit that the table only just fits usually adds less than 10% to the time. Where a small part of
+the map had nearly all of the runs, it added up to 40%, which was less than a second.
 
 ### Stairs, drops and teleporters
 Draw the floors side by side, with walls between them, and join them with links. A link goes one way, so
@@ -129,6 +174,8 @@ other. One that's already on its goal gets no cells at a cost of 0, and none mea
 - **moves.stet** finds every best first move to each group, from all the tiles of a small part at once.
 - **compressor.stet** extends each run for as long as some move is best for all of its destinations.
   **rows.stet** shares all of that work among the cores.
+- **budget.stet** shares a limit among the regions and their jobs, in rounds. A job that outgrows its share
+  stops, and carries on in the next round if the others have left room.
 - **runs.stet** packs a run into 32 bits. **shelf.stet** keeps only the low 16, and divides each row into
   pages by the rest, unless the rows are too short for that to save memory. A step's binary search
   (**search.stet**) starts from its destination's page.
@@ -218,6 +265,9 @@ These are about parts of the package:
   out the destinations that can't be reached, are only tested.
 - A build adds up costs in numbers that can hold twice its estimate of the dearest route. That the estimate
   is never too low is only tested.
+- Of a build's limit, only two details are proved. A job's or a region's share of the room is at most in
+  proportion to its tiles, and the rounds only end early if the counts that they're given add up to more than
+  the limit.
 - If a table passes bench/audit.stet for a goal, its moves lead there at the lowest cost from every cell
   that can reach it. Only tests run that audit.
 
@@ -241,8 +291,13 @@ it proved that each row then gets to its own tile, so "fewest runs" is only test
   random maps with and without links.
 - `Grid.parse` reads a picture rightly, a saved table loads unchanged, and a damaged one is refused.
   A table from before links still loads, and the order of a map's links changes no saved byte.
+- A build is refused exactly when it has more runs than its limit, and otherwise saves the same bytes as with
+  none. That's checked against the model on small random maps, and on larger combs with one core and with four.
+- A refusal takes no more than a fixed working space and 8 bytes for each run of its limit, on 16 random maps of
+  floors with hedges. The 32 × 24,000 combs are refused within 1 GB. Those tests use one core, and the memory
+  on four was measured by hand.
 - A program that imports the package isn't warned that `next_step` could panic (slow/importer.sh).
 
-No claim or test limits the time of a step, of `can_reach` or of `waypoints`. The benchmarks measure it.
+No claim or test limits the time of a build, of a step, of `can_reach` or of `waypoints`. The benchmarks measure it.
 
 Outside `next_step` and `can_reach`, indexes and sums that aren't proved safe are checked at run time.
