@@ -310,6 +310,27 @@ test "the rows of links' starts count toward a limit" {
   expect_least_limit(Grid.parse("..#..#...", :four_way, [link(1, 3, 5)]), 9)
 }
 
+test "a ring of ferries has one run for each island, and leads all the way around" {
+  grid = Grid.parse(".#.#.", :four_way, [link(0, 2, 1), link(2, 4, 2), link(4, 0, 4)])
+  expect_least_limit(grid, 3)
+  paths = Table.build_within(grid, 3)
+  around = Route { cells: [at(4, 0), at(0, 0)], cost: 6, link_steps: [0, 1] }
+  expect paths.route(at(2, 0), at(0, 0)) == around
+  expect paths.waypoints(at(2, 0), at(0, 0)) == around
+}
+
+test "a hundred rooms share one limit, whether or not two of them are linked" {
+  rooms = "..#".repeat(100)
+  expect_least_limit(Grid.parse(rooms, :four_way), 200)
+
+  linked = Grid.parse(rooms, :four_way, [link(298, 0, 7)])
+  expect_least_limit(linked, 201)
+  paths = Table.build_within(linked, 201)
+  expect paths.route(at(297, 0), at(1, 0))?.cost == 27
+  expect paths.route(at(1, 0), at(297, 0)) is none
+  expect paths.route(at(297, 0), at(3, 0)) is none
+}
+
 test "a limit may be any whole number" {
   grid = Grid.parse(each("...", ".#.", "#", "..#.."), :four_way)
   limit = each(Int.max_value(), Int.max_value() - 1, 1 << 62, 1 << 32)
@@ -431,6 +452,18 @@ test "a link to the next tile only adds waypoints if it's taken" {
     == Route { cells: [at(3, 0)], cost: 110 }
 }
 
+test "a link along a diagonal only adds waypoints if it's cheaper than the walk" {
+  (cost, expected) = each(
+    (27, Route { cells: [at(1, 1), at(3, 3), at(4, 4)], cost: 55, link_steps: [1] }),
+    (29, Route { cells: [at(4, 4)], cost: 56 }),
+  )
+
+  shortcut = Link { start: at(1, 1), end: at(3, 3), cost }
+  paths = Table.build(Grid.parse(".....\n".repeat(5), :eight_way, [shortcut]))
+  expect paths.waypoints(at(0, 0), at(4, 4)) == expected
+  expect paths.waypoints(at(4, 4), at(0, 0)) == Route { cells: [at(0, 0)], cost: 56 }
+}
+
 fn heading(from: Cell, to: Cell) -> (Int, Int) { ((to.x - from.x).sign(), (to.y - from.y).sign()) }
 
 // Fills in the cells between waypoints, as a player's screen would.
@@ -534,6 +567,21 @@ test "bytes that are cut short, extended or changed anywhere are refused" {
 
   for size in 0..4 { expect Table.from_bytes(bytes[..size]) fails :not_a_table }
   for size in 4..bytes.size { expect Table.from_bytes(bytes[..size]) fails :damaged }
+}
+
+test "bad bytes say what's wrong with them" {
+  (bytes, message) = each(
+    (concat(["hello"]), "these bytes aren't a first step table"),
+    (concat(["1STP"]), "the table is damaged or incomplete"),
+    (concat(["1STP", [3]]), "the table has format 3, and not 1 or 2"),
+  )
+
+  _ = Table.from_bytes(bytes) catch bad {
+    expect "{bad}" == message
+    return
+  }
+
+  panic("they were loaded")
 }
 
 test "a correct checksum doesn't excuse rows that can't be used" {

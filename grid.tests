@@ -24,6 +24,21 @@ test "a size that doesn't fit the costs is refused" {
   expect Grid.new(Int.max_value(), 2, [], :four_way) fails :bad_size
 }
 
+// Returns what the failure to make a map says.
+fn complaint(make: fn() -> Grid fails BadGrid) -> Text {
+  _ = make() catch bad { return "{bad}" }
+  panic("the map was accepted")
+}
+
+test "a bad map says what's wrong with it" {
+  expect complaint(() => Grid.parse("..\n.", :four_way))
+    == "the line at y = 1 isn't as long as the first"
+  expect complaint(() => Grid.parse(".x", :four_way))
+    == "the tile at (1, 0) isn't '#', '.' or a digit from 1 to 9"
+  expect complaint(() => Grid.new(2, 2, [1, 1, 1], :four_way))
+    == "a map needs exactly one cost for each tile"
+}
+
 test "a step costs its length times the tile that it enters" {
   grid = Grid.parse("123\n456\n789", :eight_way)
   costs = Direction.all.filter_map(direction => grid.step_cost(Cell { x: 1, y: 1 }, direction))
@@ -76,6 +91,23 @@ test "a bad link is refused, with its reason" {
     link: bad,
     fault,
   })
+}
+
+test "a link with several faults is refused for the first of them" {
+  (bad, fault) = each(
+    (link(2, 9, 0), LinkFault.start_in_wall),
+    (link(0, 9, 0), LinkFault.end_off_map),
+    (link(1, 1, 0), LinkFault.ends_at_start),
+  )
+
+  expected = BadLink { index: 0, link: bad, fault }
+  expect Grid.parse("..#..", :four_way, [bad]) fails :bad_link(expected)
+}
+
+test "a link's cost is checked before whether it shares its start" {
+  links = [link(1, 3, 5), link(1, 4, 0)]
+  expected = BadLink { index: 1, link: links[1], fault: :bad_cost }
+  expect Grid.parse("..#..", :four_way, links) fails :bad_link(expected)
 }
 
 test "the first bad link in the list is the one that's named" {
