@@ -1,3 +1,5 @@
+import ./helpers { link }
+
 test "a picture gives each tile's cost, line by line" {
   grid = Grid.parse(".#3\r\n91.\n", :four_way)
   expect grid.width == 3 and grid.height == 2
@@ -57,11 +59,6 @@ test "walls, corners and edges block steps" {
   expect exits("..\n..", :eight_way, middle) == [:north, :west, :north_west]
   expect exits("...\n.#.\n...", :eight_way, middle) == []
   expect exits("..", :eight_way, Cell { x: each(-1, 2, Int.max_value()), y: 0 }) == []
-}
-
-// A link between two cells of the top line.
-fn link(start: Int, end: Int, cost: Int) -> Link {
-  Link { start: Cell { x: start, y: 0 }, end: Cell { x: end, y: 0 }, cost }
 }
 
 test "a map says which link starts at a cell, however they were listed" {
