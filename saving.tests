@@ -52,21 +52,62 @@ test "the order of destinations is the one that saved tables assume" {
     == [[0, 6, 1, 2, 3, 9, 12, 13, 19, 20, 21, 14, 27, 25, 24, 28, 29, 22, 16, 17, 11, 10, 4]]
 }
 
-test "bytes that are cut short, extended or changed anywhere are refused" {
-  bytes = table_of(".2.\n.#.", :eight_way).to_bytes()
-  expect Table.from_bytes(concat([bytes, [0]])) fails :damaged
-  for i in 0..bytes.size {
-    var changed = copy bytes
-    changed[i] ^= 2
-    match i {
-      0..=3 => expect Table.from_bytes(changed) fails :not_a_table
-      4 => expect Table.from_bytes(changed) fails :other_version(3)
-      else => expect Table.from_bytes(changed) fails :damaged
-    }
-  }
+test "a table is saved and loaded with its links, however they were listed" {
+  bytes = linked_line(islands, ferries).to_bytes()
+  paths = Table.from_bytes(bytes)
+  expect_island_answers(paths)
+  expect paths.grid.link_at(at(6, 0)) == link(6, 4, 9)
+  expect linked_line(islands, ferries.reversed()).to_bytes() == bytes
+}
 
+test "shuffling a map's links changes no saved byte" (
+  width: Side,
+  height: Side,
+  movement: Movement,
+  seed: Int,
+) {
+  var rng = random.new(seed)
+  grid =
+    model.with_random_links(model.random_floors(width, height, movement, edit rng), 12, edit rng)
+  var links = copy grid.links
+  rng.shuffle(edit links)
+  shuffled = Grid.new(width, height, grid.costs, movement, links)
+  expect Table.build(shuffled).to_bytes() == Table.build(grid).to_bytes()
+}
+
+test "a table that was saved before there were links still loads, and is still saved that way" {
+  rows = words([1, 1, 1, 3, 0, 1, 1, 1, 3])
+  bytes = concat(["1STP", [1, 4], words([5, 1]), [1, 1, 0, 1, 1], rows, [0xf6, 0x04, 0xd0, 0x8c]])
+  expect Table.from_bytes(bytes).next_step(at(0, 0), at(1, 0)) == :move(:east)
+  expect table_of("..#..", :four_way).to_bytes() == bytes
+}
+
+// If this fails, tables that were saved before would steer wrongly, so raise `version_with_links`.
+test "the saved format with links, worked by hand" {
+  // The link's start goes west from rank 0, and takes the link from rank 2.
+  expect linked_line("..#..", [link(1, 3, 25)]).to_bytes()
+    == drop_bytes([1, 1, 3, 25], [0b0011, 0b10_1000])
+}
+
+test "bytes that are cut short, extended or changed anywhere are refused, in either format" {
+  bytes = each(table_of(".2.\n.#.", :eight_way), linked_line(islands, ferries)).to_bytes()
+  expect Table.from_bytes(concat([bytes, [0]])) fails :damaged
   for size in 0..4 { expect Table.from_bytes(bytes[..size]) fails :not_a_table }
   for size in 4..bytes.size { expect Table.from_bytes(bytes[..size]) fails :damaged }
+  for i in 0..bytes.size {
+    for number in 0..256 {
+      value = u8(number)
+      var changed = copy bytes
+      changed[i] = value
+      if changed == bytes { continue }
+      match i {
+        0..=3 => expect Table.from_bytes(changed) fails :not_a_table
+        4 if value != 1 and value != 2 =>
+          expect Table.from_bytes(changed) fails :other_version(value)
+        else => expect Table.from_bytes(changed) fails :damaged
+      }
+    }
+  }
 }
 
 test "bad bytes say what's wrong with them" {
@@ -107,89 +148,9 @@ test "a tile with no way out can't be given a move" {
   expect Table.from_bytes(with_checksum(bytes)) fails :damaged
 }
 
-test "a route that a forged table leads in circles panics, and doesn't run forever" {
-  // The middle tile always goes west, and the first always goes east.
-  paths = Table.from_bytes(corner_bytes([[0b001], [0b011], [], [0]]))
-  sim.allow_panics(1)
-  expect tasks.isolated(() => paths.route(at(0, 0), at(1, 1))) fails tasks.StopReport {
-    reason: :panic,
-    ..,
-  }
-}
-
-test "a forged table that loads never steps into a wall" (position: u8, value: u8) {
-  bytes = table_of(".2.\n.#.", :eight_way).to_bytes()
-  var forged = copy bytes[..bytes.size - 4]
-  forged[Int(position) % forged.size] = value
-  paths = Table.from_bytes(with_checksum(forged)) catch _ { return }
-  for from in 0..paths.grid.costs.size {
-    for goal in 0..paths.grid.costs.size {
-      if paths.next_step(paths.grid.cell_at(from), paths.grid.cell_at(goal)) is :move(direction) {
-        expect model.try_move(paths.grid, from, Int(direction)) is not none
-      }
-    }
-  }
-}
-
 test "a huge size in the header is refused before anything is allocated" {
   side: List<u8> = each([0xff, 0xff, 0xff, 0xff], [0, 0x40, 0, 0])
   expect Table.from_bytes(with_checksum(concat(["1STP", [1, 8], side, side]))) fails :damaged
-}
-
-test "a table is saved and loaded with its links, however they were listed" {
-  bytes = linked_line(islands, ferries).to_bytes()
-  paths = Table.from_bytes(bytes)
-  expect_island_answers(paths)
-  expect paths.grid.link_at(at(6, 0)) == link(6, 4, 9)
-  expect linked_line(islands, ferries.reversed()).to_bytes() == bytes
-}
-
-test "shuffling a map's links changes no saved byte" (
-  width: Side,
-  height: Side,
-  movement: Movement,
-  seed: Int,
-) {
-  var rng = random.new(seed)
-  grid =
-    model.with_random_links(model.random_floors(width, height, movement, edit rng), 12, edit rng)
-  var links = copy grid.links
-  rng.shuffle(edit links)
-  shuffled = Grid.new(width, height, grid.costs, movement, links)
-  expect Table.build(shuffled).to_bytes() == Table.build(grid).to_bytes()
-}
-
-test "a table with links is refused if it's cut short, or any one byte is changed" {
-  bytes = linked_line(islands, ferries).to_bytes()
-  expect Table.from_bytes(concat([bytes, [0]])) fails :damaged
-  for size in 4..bytes.size { expect Table.from_bytes(bytes[..size]) fails :damaged }
-  for i in 0..bytes.size {
-    for number in 0..256 {
-      value = u8(number)
-      var changed = copy bytes
-      changed[i] = value
-      if changed == bytes { continue }
-      match i {
-        0..=3 => expect Table.from_bytes(changed) fails :not_a_table
-        4 if value != 1 => expect Table.from_bytes(changed) fails :other_version(value)
-        else => expect Table.from_bytes(changed) fails :damaged
-      }
-    }
-  }
-}
-
-test "a table that was saved before there were links still loads, and is still saved that way" {
-  rows = words([1, 1, 1, 3, 0, 1, 1, 1, 3])
-  bytes = concat(["1STP", [1, 4], words([5, 1]), [1, 1, 0, 1, 1], rows, [0xf6, 0x04, 0xd0, 0x8c]])
-  expect Table.from_bytes(bytes).next_step(at(0, 0), at(1, 0)) == :move(:east)
-  expect table_of("..#..", :four_way).to_bytes() == bytes
-}
-
-// If this fails, tables that were saved before would steer wrongly, so raise `version_with_links`.
-test "the saved format with links, worked by hand" {
-  // The link's start goes west from rank 0, and takes the link from rank 2.
-  expect linked_line("..#..", [link(1, 3, 25)]).to_bytes()
-    == drop_bytes([1, 1, 3, 25], [0b0011, 0b10_1000])
 }
 
 test "a correct checksum doesn't excuse bad links, or a link's row that can't be used" {
@@ -218,21 +179,24 @@ test "a correct checksum doesn't excuse bad links, or a link's row that can't be
   expect Table.from_bytes(with_checksum(no_width)) fails :damaged
 }
 
+fn expect_route_panics(paths: Table, from: Cell, goal: Cell) {
+  sim.allow_panics(1)
+  expect tasks.isolated(() => paths.route(from, goal)) fails tasks.StopReport { reason: :panic, .. }
+}
+
+test "a route that a forged table leads in circles panics, and doesn't run forever" {
+  // The middle tile always goes west, and the first always goes east.
+  paths = Table.from_bytes(corner_bytes([[0b001], [0b011], [], [0]]))
+  expect_route_panics(paths, at(0, 0), at(1, 1))
+}
+
 test "a route that a forged table sends down a drop with no way back panics" {
   // The link's start always takes the link.
   paths = Table.from_bytes(drop_bytes([1, 1, 3, 25], [0b1000]))
-  sim.allow_panics(1)
-  expect tasks.isolated(() => paths.route(at(1, 0), at(0, 0))) fails tasks.StopReport {
-    reason: :panic,
-    ..,
-  }
+  expect_route_panics(paths, at(1, 0), at(0, 0))
 }
 
-test "a forged table that loads only takes the links that its map has" (position: u8, value: u8) {
-  bytes = linked_line("..#..", [link(1, 3, 25), link(4, 0, 5)]).to_bytes()
-  var forged = copy bytes[..bytes.size - 4]
-  forged[Int(position) % forged.size] = value
-  paths = Table.from_bytes(with_checksum(forged)) catch _ { return }
+fn expect_allowed_steps(paths: Table) {
   grid = paths.grid
   for from in 0..grid.costs.size {
     for goal in 0..grid.costs.size {
@@ -243,5 +207,19 @@ test "a forged table that loads only takes the links that its map has" (position
         :arrived | :unreachable => {}
       }
     }
+  }
+}
+
+test "a forged table that loads only takes the steps and links that its map has" (
+  position: u8,
+  value: u8,
+) {
+  with_links = linked_line("..#..", [link(1, 3, 25), link(4, 0, 5)])
+  for original in [table_of(".2.\n.#.", :eight_way), with_links] {
+    bytes = original.to_bytes()
+    var forged = copy bytes[..bytes.size - 4]
+    forged[Int(position) % forged.size] = value
+    paths = Table.from_bytes(with_checksum(forged)) catch _ { continue }
+    expect_allowed_steps(paths)
   }
 }
