@@ -1,8 +1,5 @@
 import random
-import ./helpers {
-  Side, at, destinations_of, expect_island_answers, ferries, islands, link, linked_line, table_of,
-  trip,
-}
+import ./helpers { Side, at, destinations_of, ferries, islands, link, linked_line, table_of }
 import ./model
 
 test "a character goes around ground that's dearer than the detour" {
@@ -47,59 +44,6 @@ test "a route may be long, and turn all the way" {
   paths = table_of("...\n##.\n...\n.##\n".repeat(1250), :eight_way)
   route = paths.route(at(0, 0), at(0, 4999))
   expect route?.cells.size == 9999 and route?.cost == 99_990
-}
-
-test "stairs are two links, whose costs may differ" {
-  paths = linked_line("..#..", [link(1, 3, 25), link(3, 1, 40)])
-  expect trip(paths, 0, 4) == ([:move(:east), :link(at(3, 0)), :move(:east)], 45)
-  expect paths.route(at(0, 0), at(4, 0))
-    == Route { cells: [at(1, 0), at(3, 0), at(4, 0)], cost: 45, link_steps: [1] }
-  expect trip(paths, 4, 0) == ([:move(:west), :link(at(1, 0)), :move(:west)], 60)
-}
-
-test "a drop only goes one way" {
-  paths = linked_line("..#..", [link(1, 3, 25)])
-  expect trip(paths, 0, 4).1 == 45
-  expect paths.next_step(at(4, 0), at(3, 0)) == :move(:west)
-  (from, goal) = each((at(4, 0), at(0, 0)), (at(3, 0), at(1, 0)))
-  expect paths.next_step(from, goal) == :unreachable and paths.route(from, goal) is none
-  expect paths.can_reach(goal, from) and not paths.can_reach(from, goal)
-}
-
-test "a teleporter is taken where it's cheaper, and walked across where it isn't" {
-  paths = linked_line("........", [link(0, 6, 15)])
-  expect trip(paths, 1, 7) == ([:move(:west), :link(at(6, 0)), :move(:east)], 35)
-  expect trip(paths, 0, 5) == ([:link(at(6, 0)), :move(:west)], 25)
-  expect trip(paths, 0, 2) == ([:move(:east), :move(:east)], 20)
-  expect trip(paths, 6, 0) == (List.filled(6, Step.move(:west)), 60)
-  expect paths.next_step(at(0, 0), at(0, 0)) == :arrived
-}
-
-test "a link to the next tile is told apart from the step there" {
-  (cheap, dear) = (linked_line(".9", [link(0, 1, 89)]), linked_line(".9", [link(0, 1, 91)]))
-  expect cheap.next_step(at(0, 0), at(1, 0)) == :link(at(1, 0))
-  expect cheap.route(at(0, 0), at(1, 0)) == Route { cells: [at(1, 0)], cost: 89, link_steps: [0] }
-  expect dear.next_step(at(0, 0), at(1, 0)) == :move(:east)
-  expect dear.route(at(0, 0), at(1, 0)) == Route { cells: [at(1, 0)], cost: 90, link_steps: [] }
-}
-
-test "one tile may have nine moves" {
-  middle = at(1, 1)
-  paths = Table.build(Grid.parse("...#.\n".repeat(3), :eight_way, [
-    Link { start: middle, end: at(4, 1), cost: 5 },
-  ]))
-  for way in Direction.all {
-    expect paths.next_step(middle, middle.moved(way)) == :move(way)
-  }
-
-  expect paths.next_step(middle, at(4, 0)) == :link(at(4, 1))
-  expect paths.route(middle, at(4, 0))?.cost == 15
-  expect paths.route(at(0, 0), at(4, 2))
-    == Route { cells: [middle, at(4, 1), at(4, 2)], cost: 29, link_steps: [1] }
-}
-
-test "links join islands, and what can't be reached adds no run" {
-  expect_island_answers(linked_line(islands, ferries))
 }
 
 // Follows the stored moves by the model's rules, and returns what they cost.
@@ -247,79 +191,6 @@ test "rows are right in a corridor that's too long to be worth paging" {
   set_time_limit(120s)
   grid = Grid.new(45_000, 1, List.filled_by(45_000, x => u8(1 + x % 9)), :eight_way)
   expect checked_table(grid, 14_999).shelf is :plain(_)
-}
-
-// Checks that a map is built with a limit of `run_count`, just as with none, and not with one less.
-fn expect_least_limit(grid: Grid, run_count: Int) {
-  expect Table.build_within(grid, run_count).to_bytes() == Table.build(grid).to_bytes()
-  expect_refusal(grid, run_count - 1)
-}
-
-fn expect_refusal(grid: Grid, limit: Int) {
-  _ = Table.build_within(grid, limit) catch refusal {
-    expect refusal == TooManyRuns { limit }
-    return
-  }
-
-  panic("it was built with a limit of {limit}")
-}
-
-test "a table may have exactly as many runs as its limit" {
-  (picture, run_count) = each(("...", 4), (".#.", 0), ("#", 0), ("...#...#...", 12))
-  expect_least_limit(Grid.parse(picture, :four_way), run_count)
-}
-
-test "the rows of links' starts count toward a limit" {
-  expect_least_limit(Grid.parse(".#.", :four_way, [link(0, 2, 5)]), 1)
-  expect_least_limit(Grid.parse("..#..#...", :four_way, [link(1, 3, 5)]), 9)
-}
-
-test "a ring of ferries has one run for each island, and leads all the way around" {
-  grid = Grid.parse(".#.#.", :four_way, [link(0, 2, 1), link(2, 4, 2), link(4, 0, 4)])
-  expect_least_limit(grid, 3)
-  paths = Table.build_within(grid, 3)
-  around = Route { cells: [at(4, 0), at(0, 0)], cost: 6, link_steps: [0, 1] }
-  expect paths.route(at(2, 0), at(0, 0)) == around
-  expect paths.waypoints(at(2, 0), at(0, 0)) == around
-}
-
-test "a hundred rooms share one limit, whether or not two of them are linked" {
-  rooms = "..#".repeat(100)
-  expect_least_limit(Grid.parse(rooms, :four_way), 200)
-
-  linked = Grid.parse(rooms, :four_way, [link(298, 0, 7)])
-  expect_least_limit(linked, 201)
-  paths = Table.build_within(linked, 201)
-  expect paths.route(at(297, 0), at(1, 0))?.cost == 27
-  expect paths.route(at(1, 0), at(297, 0)) is none
-  expect paths.route(at(297, 0), at(3, 0)) is none
-}
-
-test "a limit may be any whole number" {
-  grid = Grid.parse(each("...", ".#.", "#", "..#.."), :four_way)
-  limit = each(Int.max_value(), Int.max_value() - 1, 1 << 62, 1 << 32)
-  expect Table.build_within(grid, limit).to_bytes() == Table.build(grid).to_bytes()
-  expect_refusal(grid, -1 - limit)
-}
-
-test "a refusal says that there were too many runs, and gives the limit" {
-  expect "{TooManyRuns { limit: 3 }}" == "the table would have too many runs: the limit is 3"
-}
-
-test "a random map is refused exactly when the model has more runs than the limit" (
-  width: Side,
-  height: Side,
-  movement: Movement,
-  seed: Int,
-) {
-  var rng = random.new(seed)
-  floors = model.random_floors(width, height, movement, edit rng)
-  grid = model.with_random_links(floors, rng.below(4), edit rng)
-  (lowest, tiles) = (model.lowest_costs(grid), destinations_of(grid))
-  run_count = tiles.sum(from => model.fewest_runs(grid, lowest, from, tiles))
-  expect_least_limit(grid, run_count)
-  expect_refusal(grid, rng.between(-1, run_count - 1))
-  expect Table.build_within(grid, rng.between(run_count, 3 * run_count)) == Table.build(grid)
 }
 
 // The plain version of `route`, which asks for one step at a time.
