@@ -97,8 +97,9 @@ test "random maps with links obey the rules" (
   seed: Int,
 ) {
   var rng = random.new(seed)
-  floors = model.random_floors(width, height, movement, edit rng)
-  expect_every_rule(model.with_random_links(floors, 1 << rng.between(0, 6), edit rng))
+  expect_every_rule(
+    model.random_linked_floors(width, height, movement, 1 << rng.between(0, 6), edit rng)
+  )
 }
 
 // Checks all that a table says about going from one open tile, against a search from there.

@@ -2,6 +2,8 @@
 // package.
 
 import ./firststep { Cell, Grid, Link, Movement, Step, Table }
+import ./graph { Graph }
+import ./network { Network }
 import ./order { Order }
 
 pub fn table_of(picture: Str, movement: Movement) -> Table {
@@ -41,3 +43,9 @@ pub type Side = Int where 1 <= it <= 10
 
 // Lists all the open tiles, in an order that agrees with each row's.
 pub fn destinations_of(grid: Grid) -> List<u32> { Order.of(grid).regions.flatten() }
+
+// Returns the graph of the regions that a map's links touch.
+pub fn linked_graph(grid: Grid) -> Graph {
+  order = Order.of(grid)
+  Graph.of_network(grid, order, Network.of(grid, order))
+}

@@ -69,8 +69,7 @@ test "a random map is refused exactly when the model has more runs than the limi
   seed: Int,
 ) {
   var rng = random.new(seed)
-  floors = model.random_floors(width, height, movement, edit rng)
-  grid = model.with_random_links(floors, rng.below(4), edit rng)
+  grid = model.random_linked_floors(width, height, movement, rng.below(4), edit rng)
   (lowest, tiles) = (model.lowest_costs(grid), destinations_of(grid))
   run_count = tiles.sum(from => model.fewest_runs(grid, lowest, from, tiles))
   expect_least_limit(grid, run_count)

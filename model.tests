@@ -189,3 +189,15 @@ pub fn with_random_links(grid: Grid, count: Size, edit rng: Rng) -> Grid {
 
   Grid.new(grid.width, grid.height, grid.costs, grid.movement, links)
 }
+
+// Random floors with up to `link_count` links. There may be none, if few tiles are open.
+pub fn random_linked_floors(
+  width: Size,
+  height: Size,
+  movement: Movement,
+  link_count: Size,
+  edit rng: Rng,
+) -> Grid {
+  floors = random_floors(width, height, movement, edit rng)
+  with_random_links(floors, link_count, edit rng)
+}

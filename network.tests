@@ -24,8 +24,13 @@ test "one region leads to another exactly when the model has a route" (
   seed: Int,
 ) {
   var rng = random.new(seed)
-  floors = model.random_floors(rng.between(1, 12), rng.between(1, 3), movement, edit rng)
-  grid = model.with_random_links(floors, rng.below(12), edit rng)
+  grid = model.random_linked_floors(
+    rng.between(1, 12),
+    rng.between(1, 3),
+    movement,
+    rng.below(12),
+    edit rng,
+  )
   order = Order.of(grid)
   (network, lowest) = (Network.of(grid, order), model.lowest_costs(grid))
   for from, here in order.places {

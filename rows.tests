@@ -1,22 +1,47 @@
 import random
 import ./graph { Region }
 import ./grid { Cell, Direction, Grid, Link, Movement }
+import ./helpers { linked_graph }
 import ./model
 import ./network { Network }
 import ./order { Order }
 import ./parts { Part, max_leaf_size }
 import ./runs { MoveSet, Run, any_move, pack }
 
-fn rows_of(graph: Graph, limits: Limits = Limits {}) -> List<Batch> {
+// Finds all of a graph's rows as a build does, with the narrowest type that its costs fit in.
+fn batches_with_narrowest_costs(graph: Graph, limits: Limits = Limits {}) -> List<Batch> {
   var draft = Draft.new()
   _ = draft.fill(graph, Budget.of(Int.max_value()), limits)
   draft.into_batches()
 }
 
-fn batches_of<T: Cost>(graph: Graph, limits: Limits) -> List<Batch> {
+// The same, with costs of type T.
+fn batches_with_costs<T: Cost>(graph: Graph, limits: Limits) -> List<Batch> {
   var draft = Draft.new()
   _ = draft.fill_using<T>(graph, Budget.of(Int.max_value()), limits)
   draft.into_batches()
+}
+
+// Reads the row of each of a graph's nodes, and checks that the batches have them in order. A node
+// that's in no batch gets no runs.
+fn read_rows(graph: Graph, batches: [Batch]) -> List<List<u32>> {
+  var rows = List.filled(graph.tiles.size, List<u32>()), next_node = 0
+  for batch in batches {
+    expect batch.start >= next_node
+    next_node = batch.start + batch.handles.size
+    for i, handle in batch.handles {
+      edit row = rows[batch.start + i]
+      row.grow_to(batch.shelf.size_of(handle), 0)
+      batch.shelf.read(handle, edit row)
+    }
+
+    for (i, row) in batch.link_rows {
+      expect rows[batch.start + i].is_empty()
+      rows[batch.start + i] = row
+    }
+  }
+
+  rows
 }
 
 fn plain_compress(best: [MoveSet]) -> List<Run> {
@@ -40,22 +65,14 @@ fn expect_plain_rows(grid: Grid, interval: Size, build: fn(Graph) -> List<Batch>
   tiles = order.regions.max_by(region => region.size) else return
   if tiles.size == 1 { return }
   region = Graph.of_region(grid, tiles, order.places)
-  var node = 0
-  for batch in build(region) {
-    expect batch.start == node
-    for handle in batch.handles {
-      if node % interval == 0 {
-        best = model.best_moves(grid, region.tiles[node])
-        var row = List.filled(batch.shelf.size_of(handle), u32(0))
-        batch.shelf.read(handle, edit row)
-        expect row == plain_compress(tiles.map(tile => u8.wrap(best[tile])))
-      }
-
-      node += 1
+  for node, row in read_rows(region, build(region)) {
+    if node % interval == 0 {
+      best = model.best_moves(grid, region.tiles[node])
+      expect row == plain_compress(tiles.map(tile => u8.wrap(best[tile])))
+    } else {
+      expect not row.is_empty()
     }
   }
-
-  expect node == tiles.size
 }
 
 test "the rows are the plain version's, with any limits and any width of costs" (
@@ -67,9 +84,9 @@ test "the rows are the plain version's, with any limits and any width of costs" 
   limits = Limits { job: 1 << rng.between(4, 8), batch: 1 << rng.between(4, 8) }
   width = rng.below(4)
   expect_plain_rows(grid, 1, region => match width {
-    0 => batches_of<u32>(region, limits)
-    1 => batches_of<u64>(region, limits)
-    else => rows_of(region, limits)
+    0 => batches_with_costs<u32>(region, limits)
+    1 => batches_with_costs<u64>(region, limits)
+    else => batches_with_narrowest_costs(region, limits)
   })
 }
 
@@ -77,12 +94,15 @@ test "the rows are exact where routes cost about as much as narrow lanes can hol
   // A step along this corridor costs 1,275 units, so 2^15 is passed at 26 steps and 2^16 at 52.
   length = each(25, 26, 27, 28, 51, 52, 53, 54, 120)
   grid = Grid.new(length, 3, List.filled(3 * length, u8(255)), each(Movement.all))
-  expect_plain_rows(grid, 1, region => rows_of(region, Limits { job: 64, batch: 32 }))
+  expect_plain_rows(grid, 1, region => batches_with_narrowest_costs(region, Limits {
+    job: 64,
+    batch: 32,
+  }))
 }
 
 test "the rows are exact in a corridor whose far end costs more than 2^24" {
   grid = Grid.new(7000, 2, List.filled(14_000, u8(255)), :eight_way)
-  expect_plain_rows(grid, 6999, region => rows_of(region))
+  expect_plain_rows(grid, 6999, region => batches_with_narrowest_costs(region))
 }
 
 fn halved(start: Size, end: Size) -> Part {
@@ -123,18 +143,11 @@ fn line_across(steps: Size, cost: u16) -> Graph {
 test "the width of costs leaves room for their differences" {
   set_time_limit(120s)
   (steps, cost) = each((4, u16(1 << 13)), (1 << 16, u16(1 << 15)))
+  line = line_across(steps, cost)
+  rows = read_rows(line, batches_with_narrowest_costs(line, Limits { job: steps, batch: 32 }))
   last = steps + 2
-  var at = 0
-  for batch in rows_of(line_across(steps, cost), Limits { job: steps, batch: 32 }) {
-    for handle in batch.handles {
-      var row = List.filled(batch.shelf.size_of(handle), u32(0))
-      batch.shelf.read(handle, edit row)
-      if 0 < at < last { expect row == [pack(0, :west), pack(at + 1, :east)] }
-      at += 1
-    }
-  }
-
-  expect at == last + 1
+  expect rows[0] == [pack(0, :east)] and rows[last] == [pack(0, :west)]
+  for at in 1..last { expect rows[at] == [pack(0, :west), pack(at + 1, :east)] }
 }
 
 test "no cheapest route costs more than the bound that picks the width" (
@@ -155,32 +168,20 @@ test "no cheapest route costs more than the bound that picks the width" (
 fn expect_true_linked_rows(grid: Grid, build: fn(Graph) -> List<Batch>) {
   if grid.links.is_empty() { return }
   order = Order.of(grid)
-  members = Network.of(grid, order)
-  linked = Graph.of_network(grid, order, members)
-  destinations = members.regions.flat_map(region => order.regions[region])
-  var rows = List.filled(linked.tiles.size, List<(Int, Int)>())
-  for batch in build(linked) {
-    for i, handle in batch.handles {
-      var row = List.filled(batch.shelf.size_of(handle), u32(0))
-      batch.shelf.read(handle, edit row)
-      rows[batch.start + i] = row.map(run => (Int(run) / 8, Int(run) % 8))
-    }
-
-    for (i, row) in batch.link_rows {
-      expect rows[batch.start + i].is_empty()
-      rows[batch.start + i] = row.map(run => (Int(run) / 16, Int(run) % 16))
-    }
-  }
-
+  destinations = Network.of(grid, order).regions.flat_map(region => order.regions[region])
+  linked = linked_graph(grid)
+  rows = read_rows(linked, build(linked))
   for node, from in linked.tiles {
     best = model.best_moves(grid, from)
     expect rows[node].size
       == model.fewest_runs_by(from, destinations, (to, move) => (best[to] >> move) & 1 == 1)
+
+    // A run has four bits for its move at a link's start, and three anywhere else.
+    radix = if model.try_move(grid, from, model.by_link) is none { 8 } else { 16 }
     for rank, to in destinations {
       if to == from or best[to] == 0 { continue }
-      (_, move) =
-        rows[node].last_where(((start, _)) => start <= rank) else panic("no run covers it")
-      expect (best[to] >> move) & 1 == 1
+      run = rows[node].last_where(it => Int(it) / radix <= rank) else panic("no run covers it")
+      expect (best[to] >> (Int(run) % radix)) & 1 == 1
     }
   }
 }
@@ -191,12 +192,15 @@ test "rows are right with links, with any limits and any width of costs" (
 ) {
   set_time_limit(120s)
   var rng = random.new(seed)
-  floors = model.random_floors(16, 11, movement, edit rng)
-  grid = model.with_random_links(floors, 1 << rng.between(0, 6), edit rng)
+  grid = model.random_linked_floors(16, 11, movement, 1 << rng.between(0, 6), edit rng)
   limits = Limits { job: 1 << rng.between(4, 8), batch: 1 << rng.between(4, 8) }
   is_widest = rng.below(4) == 0
   expect_true_linked_rows(grid, linked => {
-    if is_widest { batches_of<u64>(linked, limits) } else { rows_of(linked, limits) }
+    if is_widest {
+      batches_with_costs<u64>(linked, limits)
+    } else {
+      batches_with_narrowest_costs(linked, limits)
+    }
   })
 }
 
@@ -210,7 +214,10 @@ test "rows are right where links cost about as much as narrow lanes can hold" {
   )
 
   grid = Grid.parse(".".repeat(40) + "#.#.#..", :four_way, links)
-  expect_true_linked_rows(grid, linked => rows_of(linked, Limits { job: 64, batch: 32 }))
+  expect_true_linked_rows(grid, linked => batches_with_narrowest_costs(linked, Limits {
+    job: 64,
+    batch: 32,
+  }))
 }
 
 test "no cheapest route by links costs as much as the bound that picks the width" (
@@ -218,11 +225,15 @@ test "no cheapest route by links costs as much as the bound that picks the width
   seed: Int,
 ) {
   var rng = random.new(seed)
-  floors = model.random_floors(rng.between(2, 12), rng.between(1, 3), movement, edit rng)
-  grid = model.with_random_links(floors, rng.between(1, 12), edit rng)
+  grid = model.random_linked_floors(
+    rng.between(2, 12),
+    rng.between(1, 3),
+    movement,
+    rng.between(1, 12),
+    edit rng,
+  )
   if grid.links.is_empty() { return }
-  order = Order.of(grid)
-  linked = Graph.of_network(grid, order, Network.of(grid, order))
+  linked = linked_graph(grid)
   (lowest, bound) = (model.lowest_costs(grid), longest_route_bound(linked))
   for from in linked.tiles {
     expect lowest[from].all(cost => cost == model.no_route or cost + turn_back_cost <= bound)
@@ -235,13 +246,11 @@ test "a draft keeps to each budget, and has the same rows however often it's sto
 ) {
   set_time_limit(120s)
   var rng = random.new(seed)
-  floors = model.random_floors(20, 14, movement, edit rng)
-  grid = model.with_random_links(floors, 1 << rng.between(0, 4), edit rng)
+  grid = model.random_linked_floors(20, 14, movement, 1 << rng.between(0, 4), edit rng)
   if grid.links.is_empty() { return }
-  order = Order.of(grid)
-  linked = Graph.of_network(grid, order, Network.of(grid, order))
+  linked = linked_graph(grid)
   limits = Limits { job: 1 << rng.between(4, 9), batch: 1 << rng.between(4, 8) }
-  whole = rows_of(linked, limits)
+  whole = batches_with_narrowest_costs(linked, limits)
   run_count = whole.sum(batch => batch.run_count())
 
   var draft = Draft.new(), limit = 0

@@ -67,8 +67,7 @@ test "shuffling a map's links changes no saved byte" (
   seed: Int,
 ) {
   var rng = random.new(seed)
-  grid =
-    model.with_random_links(model.random_floors(width, height, movement, edit rng), 12, edit rng)
+  grid = model.random_linked_floors(width, height, movement, 12, edit rng)
   var links = copy grid.links
   rng.shuffle(edit links)
   shuffled = Grid.new(width, height, grid.costs, movement, links)

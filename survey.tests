@@ -1,19 +1,22 @@
 import random
 import ./grid { Movement }
+import ./helpers { linked_graph }
 import ./model
-import ./network { Network }
-import ./order { Order }
 
 test "a survey finds the model's lowest costs, and visits only what can be reached" (
   movement: Movement,
   seed: Int,
 ) {
   var rng = random.new(seed)
-  floors = model.random_floors(rng.between(2, 14), rng.between(1, 7), movement, edit rng)
-  grid = model.with_random_links(floors, rng.between(1, 12), edit rng)
+  grid = model.random_linked_floors(
+    rng.between(2, 14),
+    rng.between(1, 7),
+    movement,
+    rng.between(1, 12),
+    edit rng,
+  )
   if grid.links.is_empty() { return }
-  order = Order.of(grid)
-  linked = Graph.of_network(grid, order, Network.of(grid, order))
+  linked = linked_graph(grid)
   (survey, lowest) = (Survey<u32>.of(linked), model.lowest_costs(grid))
 
   home = rng.below(linked.regions.size)
