@@ -3,6 +3,9 @@
 // Cores can't share a count, so the work goes in rounds. Each piece gets a share of the room that's
 // left, and stops if it outgrows that. Between rounds, the counts are added up, and the pieces that
 // stopped get a share of what the others didn't need.
+//
+// A build does this at two levels. It shares its limit among the map's graphs, and each graph
+// shares its own among its jobs.
 
 // Work stops once it has counted more than `limit` runs, and never holds more than `room`.
 pub data Budget { limit: Int, room: Int } where 0 <= limit <= room
@@ -28,18 +31,18 @@ fn Budget.share(self, own: Int, counted: Int, size: Int, all: Int) -> Budget {
   Budget { limit: min(room, own + (@limit - counted)), room }
 }
 
-// The work on the rows of `size` sources, and what it has `found` so far. Those rows have at least
-// `run_count` runs, and exactly that many once it's done.
-pub type Piece<T> { size: Size, pub found: T, run_count: Int = 0, is_done: Bool = false }
+// One piece of work, which is to find the rows of `size` sources. `rows` has those that it has
+// found so far. In all they'll have at least `run_count` runs, and exactly that many if it's done.
+pub type Budgeted<T> { size: Size, pub rows: T, run_count: Int = 0, is_done: Bool = false }
 
-pub fn Piece.new(size: Size, take found: T) -> Piece<T> { Piece { size, found } }
+pub fn Budgeted.new(size: Size, take rows: T) -> Budgeted<T> { Budgeted { size, rows } }
 
 // Works on the pieces until they're all done, or have more runs than the limit between them, and
 // returns the runs that it has counted. `work` has to do the same for one piece, given its number,
-// what it found before and its own budget.
+// its rows so far and its own budget.
 pub fn Budget.spend<T>(
   self,
-  edit pieces: [Piece<T>],
+  edit pieces: [Budgeted<T>],
   work: pure fn(Size, edit T, Budget) -> Int,
 ) -> Int {
   claim result == pieces.sum(piece => piece.run_count)
@@ -55,7 +58,7 @@ pub fn Budget.spend<T>(
     started.parallel_each((number, edit piece) => {
       if piece.is_done { return }
       share = @share(piece.run_count, counted, piece.size, all)
-      piece.run_count = work(number, edit piece.found, share)
+      piece.run_count = work(number, edit piece.rows, share)
       piece.is_done = piece.run_count <= share.limit
     })
 
@@ -74,7 +77,7 @@ const first_round_size = 32
 const large_size = 1 << 15
 
 // Returns the end of the new pieces in a round, given the first of them.
-fn round_end<T>(pieces: [Piece<T>], start: Size) -> Size {
+fn round_end<T>(pieces: [Budgeted<T>], start: Size) -> Size {
   end = min(2 * start + first_round_size, pieces.size)
   var large_count = 0
   for number in start..end {

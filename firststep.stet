@@ -10,13 +10,13 @@ part routes, waypoints, saving, proofs/firststep, proofs/waypoints
 import crc
 import cursor
 import parallel
-import ./budget { Budget, Piece }
+import ./budget { Budget, Budgeted }
 import ./graph { Graph }
 import ./grid as grids
 import ./link_rows { LinkRun }
 import ./network as networks { Network }
 import ./order as orders { Order, no_region }
-import ./rows { Draft }
+import ./rows { GraphRows }
 import ./runs { Rank, Run }
 import ./shelf { Shape, Shelf }
 import ./walks { is_allowed, is_reachable }
@@ -154,17 +154,17 @@ pub fn Table.build_within(take grid: Grid, run_limit: Int) -> Table fails TooMan
   network = Network.of(grid, order)
   built = find_rows(grid, order, network, run_limit) else fail TooManyRuns { limit: run_limit }
 
-  var shelves = List<Shelf>(), found = List.filled(grid.costs.size, Found {})
+  var shelves = List<Shelf>(), locations = List.filled(grid.costs.size, Location {})
   var of_links = List.filled(grid.links.size, List<LinkRun>())
   for piece in take built {
-    Section { draft, tiles, .. } = take piece.found
-    for batch in take draft.into_batches() {
+    Section { rows, tiles, .. } = take piece.rows
+    for batch in take rows.into_batches() {
       for (i, row) in batch.link_rows {
         of_links[grid.link_number(tiles[batch.start + i]) else panic("a link starts there")] = row
       }
 
       for i, handle in batch.handles {
-        found[tiles[batch.start + i]] = Found {
+        locations[tiles[batch.start + i]] = Location {
           shelf: u32(shelves.size),
           handle,
           run_count: batch.shapes[i].run_count,
@@ -180,39 +180,44 @@ pub fn Table.build_within(take grid: Grid, run_limit: Int) -> Table fails TooMan
     order,
     network,
     of_links,
-    tile => found[tile].run_count,
-    (tile, edit out) => shelves[found[tile].shelf].read(found[tile].handle, edit out),
+    tile => locations[tile].run_count,
+    (tile, edit out) => shelves[locations[tile].shelf].read(locations[tile].handle, edit out),
   ) else panic("a build gives each destination an allowed move")
 }
 
 // The work on one region's rows, or on all of the network's if that's its first member. `tiles` has
 // the tile of each node.
-data Section { region: u32, draft: Draft = Draft.new(), tiles: List<u32> = [] }
+data Section { region: u32, rows: GraphRows = GraphRows.new(), tiles: List<u32> = [] }
 
 // Works out all of a map's rows, unless they have more runs than the limit.
-fn find_rows(grid: Grid, order: Order, network: Network, run_limit: Int) -> List<Piece<Section>>? {
+fn find_rows(
+  grid: Grid,
+  order: Order,
+  network: Network,
+  run_limit: Int,
+) -> List<Budgeted<Section>>? {
   if run_limit < 0 { return none }
 
-  var pieces = List<Piece<Section>>()
+  var pieces = List<Budgeted<Section>>()
   if network.regions.first() is some(region) {
-    pieces.push(Piece.new(network.rank_count(order, region), Section { region }))
+    pieces.push(Budgeted.new(network.rank_count(order, region), Section { region }))
   }
 
   for number, tiles in order.regions {
     region = u32(number)
     if tiles.size == 1 or network.member(region) is not none { continue }
-    pieces.push(Piece.new(tiles.size, Section { region }))
+    pieces.push(Budgeted.new(tiles.size, Section { region }))
   }
 
   run_count = Budget.of(run_limit).spend(edit pieces, (_, edit section, share) => {
-    regions = if network.member(section.region) is none {
+    graph = if network.member(section.region) is none {
       Graph.of_region(grid, order.regions[section.region], order.places)
     } else {
       Graph.of_network(grid, order, network)
     }
 
-    counted = section.draft.fill(regions, share)
-    section.tiles = take regions.tiles
+    counted = section.rows.fill(graph, share)
+    section.tiles = take graph.tiles
     counted
   })
 
@@ -220,7 +225,7 @@ fn find_rows(grid: Grid, order: Order, network: Network, run_limit: Int) -> List
 }
 
 // Where a build has put a tile's row, if it has any runs.
-data Found { shelf: u32 = 0, handle: u32 = 0, run_count: u32 = 0 }
+data Location { shelf: u32 = 0, handle: u32 = 0, run_count: u32 = 0 }
 
 // Returns the first move of a cheapest route. No route starts or ends in a wall or off the map.
 pub inline fn Table.next_step(self, from: Cell, goal: Cell) -> Step {

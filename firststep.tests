@@ -149,7 +149,8 @@ test "rows are right in a region that takes several jobs and pages" {
   var rng = random.new(1)
   costs = List.filled_by(100 * 100, _ => palette[rng.below(palette.size)])
   grid = Grid.new(100, 100, costs, each(Movement.all))
-  expect Order.of(grid).regions.any(tiles => tiles.size > max(shelf.page_size, rows.Limits {}.job))
+  expect Order.of(grid).regions
+    .any(tiles => tiles.size > max(shelf.page_size, rows.PartSizes {}.job))
   expect checked_table(grid, 401).shelf is :paged(_)
 }
 
@@ -164,7 +165,7 @@ test "rows are right on linked floors that take several jobs and pages" {
   sizes = Network.of(grid, order).regions.map(region => order.regions[region].size)
   expect sizes.size > 1
     and sizes.sum() > shelf.page_size
-    and sizes.any(size => size > rows.Limits {}.job)
+    and sizes.any(size => size > rows.PartSizes {}.job)
   expect checked_table(grid, 701).shelf is :paged(_)
 }
 

@@ -123,16 +123,16 @@ pub simd fn exit_costs<T: Cost>(
 
 // Some lanes that are next to each other both in the row that they're from and in the one they go
 // to.
-data Piece { from: Size, to: Size, size: Size }
+data LaneSpan { from: Size, to: Size, size: Size }
 
-// One half's outlook, while it's being made. Its ring is the `kept` pieces of the whole's ring, and
-// then the `added` piece of the seam. `rows` says what each of the whole's rows has become.
+// One half's outlook, while it's being made. Its ring is the `kept` spans of the whole's ring, and
+// then the `added` span of the seam. `rows` says what each of the whole's rows has become.
 data Half<T> {
   first_row: Size,
   size: Size,
   ring: List<u32>,
-  kept: List<Piece>,
-  added: Piece,
+  kept: List<LaneSpan>,
+  added: LaneSpan,
   patterns: Patterns<T>,
   rows: List<u32>,
 }
@@ -141,7 +141,7 @@ data Half<T> {
 pub fn Outlook.split<T: Cost>(take self, part: Atlas<T>, nodes: [Node]) -> List<Outlook<T>> {
   var seam = List<u32>(), halves = List<Half<T>>()
   for half in part.halves {
-    var ring = List<u32>(), kept = List<Piece>()
+    var ring = List<u32>(), kept = List<LaneSpan>()
     for lane, node in @ring {
       is_kept = if part.has(node) {
         half.has(node)
@@ -150,17 +150,17 @@ pub fn Outlook.split<T: Cost>(take self, part: Atlas<T>, nodes: [Node]) -> List<
       }
 
       if not is_kept { continue }
-      if edit kept.last() is some(piece) and piece.from + piece.size == lane {
-        piece.size += 1
+      if edit kept.last() is some(span) and span.from + span.size == lane {
+        span.size += 1
       } else {
-        kept.push(Piece { from: lane, to: ring.size, size: 1 })
+        kept.push(LaneSpan { from: lane, to: ring.size, size: 1 })
       }
 
       ring.push(node)
     }
 
     across = ring_of(half, nodes).filter(node => part.has(node))
-    added = Piece { from: seam.size, to: ring.size, size: across.size }
+    added = LaneSpan { from: seam.size, to: ring.size, size: across.size }
     seam.extend(across)
     ring.extend(across)
     size = half.end - half.start
@@ -183,7 +183,7 @@ pub fn Outlook.split<T: Cost>(take self, part: Atlas<T>, nodes: [Node]) -> List<
   var gathered =
     Matrix<T>.new(chunk_size, max(halves[0].ring.size, halves[1].ring.size) + block_size)
 
-  // Pieces are copied in whole blocks, which may reach past the last row.
+  // Spans are copied in whole blocks, which may reach past the last row.
   @costs.items.grow_by(block_size, T.no_route())
   for side in 0..3 {
     // The rows are those of the first half's nodes, then the second's, and then the patterns.
@@ -200,11 +200,11 @@ pub fn Outlook.split<T: Cost>(take self, part: Atlas<T>, nodes: [Node]) -> List<
       offer_all(edit costs, exits.items, exits.stride, @costs.legs(start, 0))
 
       for which, edit half in halves {
-        for piece in half.kept {
-          copy_piece(edit gathered, @costs.legs(start, 0), piece, end - start)
+        for span in half.kept {
+          copy_lanes(edit gathered, @costs.legs(start, 0), span, end - start)
         }
 
-        copy_piece(edit gathered, from_seam.legs(0, 0), half.added, end - start)
+        copy_lanes(edit gathered, from_seam.legs(0, 0), half.added, end - start)
         if which == side {
           for row in start..end {
             half.rows[row] = u32(row - first)
@@ -236,19 +236,19 @@ pub fn Outlook.split<T: Cost>(take self, part: Atlas<T>, nodes: [Node]) -> List<
   outlooks
 }
 
-// Copies a piece of each of some rows. This may also overwrite up to a block of lanes after it.
-simd fn copy_piece<T: Cost>(
+// Copies a span of each of some rows. This may also overwrite up to a block of lanes after it.
+simd fn copy_lanes<T: Cost>(
   edit to: Matrix<T>,
   from: matrix.Legs<T>,
-  piece: Piece,
+  span: LaneSpan,
   row_count: Size,
 ) {
-  for lane in 0..piece.size by block_size {
+  for lane in 0..span.size by block_size {
     for row in 0..row_count {
       store_block(
         edit to.items,
-        row * to.stride + piece.to + lane,
-        load_block(from.items, row * from.stride + piece.from + lane),
+        row * to.stride + span.to + lane,
+        load_block(from.items, row * from.stride + span.from + lane),
       )
     }
   }

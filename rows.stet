@@ -4,7 +4,7 @@
 // again, down to batches of sources that are small enough to have a vector lane each.
 
 import ./atlas { Atlas }
-import ./budget { Budget, Piece }
+import ./budget { Budget, Budgeted }
 import ./compressor { Compressor }
 import ./graph { Graph, Node, opposite }
 import ./link_rows { LinkRun }
@@ -14,8 +14,8 @@ import ./outlook { Outlook }
 import ./shelf { Shape, Shelf }
 import ./survey { Survey, turn_back_cost }
 
-// The most sources in a job and in a batch. Any limits give the same rows.
-pub data Limits { job: Size = 6000, batch: Size = 128 }
+// The most sources in a job and in a batch. Any sizes give the same rows.
+pub data PartSizes { job: Size = 6000, batch: Size = 128 }
 
 // The rows of a graph's nodes from `start` on. They wait on a small shelf of their own, to save
 // memory. A link's start has an empty row there, and its real one in `link_rows`, after its place
@@ -30,25 +30,38 @@ pub data Batch {
 
 fn Batch.run_count(self) -> Size { @shelf.run_count() + @link_rows.sum(((_, row)) => row.size) }
 
-// The rows of a graph that have been found so far, by each of its jobs.
-pub type Draft { jobs: List<Piece<List<Batch>>> = [] }
+// The rows that one job has found so far.
+data JobRows { batches: List<Batch> = [] }
 
-pub fn Draft.new() -> Draft { Draft {} }
+fn JobRows.row_count(self) -> Size { @batches.sum(batch => batch.handles.size) }
+
+fn JobRows.run_count(self) -> Size { @batches.sum(batch => batch.run_count()) }
+
+// The rows that have been found so far for one graph, which is either a region that no link touches
+// or all of those that links do.
+pub type GraphRows { jobs: List<Budgeted<JobRows>> = [] }
+
+pub fn GraphRows.new() -> GraphRows { GraphRows {} }
 
 // Carries on with a graph's rows, and returns the number of their runs. If that's above the
 // budget's limit, it has stopped early, and there may be more.
-pub fn Draft.fill(edit self, graph: Graph, budget: Budget, limits: Limits = Limits {}) -> Int {
+pub fn GraphRows.fill(
+  edit self,
+  graph: Graph,
+  budget: Budget,
+  sizes: PartSizes = PartSizes {},
+) -> Int {
   longest = longest_route_bound(graph)
-  if longest < 1 << 15 { return @fill_using<u16>(graph, budget, limits) }
-  if longest < 1 << 31 { return @fill_using<u32>(graph, budget, limits) }
-  @fill_using<u64>(graph, budget, limits)
+  if longest < 1 << 15 { return @fill_using<u16>(graph, budget, sizes) }
+  if longest < 1 << 31 { return @fill_using<u32>(graph, budget, sizes) }
+  @fill_using<u64>(graph, budget, sizes)
 }
 
 // Once it's full, these have the row of each node with a way out between them, in the order of the
 // nodes.
-pub fn Draft.into_batches(take self) -> List<Batch> {
+pub fn GraphRows.into_batches(take self) -> List<Batch> {
   var batches = List<Batch>()
-  for job in take @jobs { batches.append(take job.found) }
+  for job in take @jobs { batches.append(take job.rows.batches) }
   batches
 }
 
@@ -90,17 +103,17 @@ fn longest_walk_bound(nodes: [Node]) -> Int {
   most_out + most_in
 }
 
-fn Draft.fill_using<T: Cost>(edit self, graph: Graph, budget: Budget, limits: Limits) -> Int {
+fn GraphRows.fill_using<T: Cost>(edit self, graph: Graph, budget: Budget, sizes: PartSizes) -> Int {
   // Patterns compares differences of costs, which may be negative, so they take one more bit.
   proved require 2 * longest_route_bound(graph) < T.no_route().widened()
 
-  costs = Survey<T>.of(graph)
+  survey = Survey<T>.of(graph)
   var jobs = List<(Size, read Atlas<T>)>()
-  for home, whole in costs.atlases {
+  for home, whole in survey.atlases {
     if whole.end == 1 and graph.jumps_from(home).is_empty() { continue }
     var waiting: List<read Atlas<T>> = [whole]
     while waiting.pop() is some(part) {
-      if part.is_within(limits.job) {
+      if part.is_within(sizes.job) {
         jobs.push((home, part))
       } else {
         waiting.extend([part.halves[1], part.halves[0]])
@@ -109,21 +122,21 @@ fn Draft.fill_using<T: Cost>(edit self, graph: Graph, budget: Budget, limits: Li
   }
 
   if @jobs.is_empty() {
-    @jobs = jobs.map(((_, part)) => Piece.new(part.end - part.start, List<Batch>()))
+    @jobs = jobs.map(((_, part)) => Budgeted.new(part.end - part.start, JobRows {}))
   }
 
-  budget.spend(edit @jobs, (number, edit batches, share) => {
+  budget.spend(edit @jobs, (number, edit rows, share) => {
     (home, part) = jobs[number]
     region = graph.regions[home]
     var job = Job {
       first_node: region.first,
       rank_count: graph.tiles.size,
       run_limit: share.limit,
-      resume_at: part.start + batches.sum(batch => batch.handles.size),
-      run_count: batches.sum(batch => batch.run_count()),
+      resume_at: part.start + rows.row_count(),
+      run_count: rows.run_count(),
     }
 
-    job.add_part(edit batches, part, Outlook.of(part, home, costs), region.nodes, limits)
+    job.add_part(edit rows, part, Outlook.of(part, home, survey), region.nodes, sizes)
     job.run_count
   })
 }
@@ -142,16 +155,16 @@ data Job {
 // allow(may-not-terminate): it follows the tree of parts
 fn Job.add_part<T: Cost>(
   edit self,
-  edit batches: List<Batch>,
+  edit rows: JobRows,
   part: Atlas<T>,
   take view: Outlook<T>,
   nodes: [Node],
-  limits: Limits,
+  sizes: PartSizes,
 ) {
   if part.end <= @resume_at or @run_count > @run_limit { return }
-  if not part.is_within(limits.batch) {
+  if not part.is_within(sizes.batch) {
     for side, half_view in take view.split(part, nodes) {
-      @add_part(edit batches, part.halves[side], half_view, nodes, limits)
+      @add_part(edit rows, part.halves[side], half_view, nodes, sizes)
     }
 
     return
@@ -184,6 +197,6 @@ fn Job.add_part<T: Cost>(
     // gigabytes.
     @run_count += batch.run_count()
     if @run_count > @run_limit { return }
-    batches.push(batch)
+    rows.batches.push(batch)
   }
 }

@@ -9,17 +9,17 @@ import ./parts { Part, max_leaf_size }
 import ./runs { MoveSet, Run, any_move, pack }
 
 // Finds all of a graph's rows as a build does, with the narrowest type that its costs fit in.
-fn batches_with_narrowest_costs(graph: Graph, limits: Limits = Limits {}) -> List<Batch> {
-  var draft = Draft.new()
-  _ = draft.fill(graph, Budget.of(Int.max_value()), limits)
-  draft.into_batches()
+fn batches_with_narrowest_costs(graph: Graph, sizes: PartSizes = PartSizes {}) -> List<Batch> {
+  var rows = GraphRows.new()
+  _ = rows.fill(graph, Budget.of(Int.max_value()), sizes)
+  rows.into_batches()
 }
 
 // The same, with costs of type T.
-fn batches_with_costs<T: Cost>(graph: Graph, limits: Limits) -> List<Batch> {
-  var draft = Draft.new()
-  _ = draft.fill_using<T>(graph, Budget.of(Int.max_value()), limits)
-  draft.into_batches()
+fn batches_with_costs<T: Cost>(graph: Graph, sizes: PartSizes) -> List<Batch> {
+  var rows = GraphRows.new()
+  _ = rows.fill_using<T>(graph, Budget.of(Int.max_value()), sizes)
+  rows.into_batches()
 }
 
 // Reads the row of each of a graph's nodes, and checks that the batches have them in order. A node
@@ -75,18 +75,18 @@ fn expect_plain_rows(grid: Grid, interval: Size, build: fn(Graph) -> List<Batch>
   }
 }
 
-test "the rows are the plain version's, with any limits and any width of costs" (
+test "the rows are the plain version's, with any sizes of parts and any width of costs" (
   movement: Movement,
   seed: Int,
 ) {
   var rng = random.new(seed)
   grid = model.random_grid(16, 16, movement, edit rng)
-  limits = Limits { job: 1 << rng.between(4, 8), batch: 1 << rng.between(4, 8) }
+  sizes = PartSizes { job: 1 << rng.between(4, 8), batch: 1 << rng.between(4, 8) }
   width = rng.below(4)
   expect_plain_rows(grid, 1, region => match width {
-    0 => batches_with_costs<u32>(region, limits)
-    1 => batches_with_costs<u64>(region, limits)
-    else => batches_with_narrowest_costs(region, limits)
+    0 => batches_with_costs<u32>(region, sizes)
+    1 => batches_with_costs<u64>(region, sizes)
+    else => batches_with_narrowest_costs(region, sizes)
   })
 }
 
@@ -94,7 +94,7 @@ test "the rows are exact where routes cost about as much as narrow lanes can hol
   // A step along this corridor costs 1,275 units, so 2^15 is passed at 26 steps and 2^16 at 52.
   length = each(25, 26, 27, 28, 51, 52, 53, 54, 120)
   grid = Grid.new(length, 3, List.filled(3 * length, u8(255)), each(Movement.all))
-  expect_plain_rows(grid, 1, region => batches_with_narrowest_costs(region, Limits {
+  expect_plain_rows(grid, 1, region => batches_with_narrowest_costs(region, PartSizes {
     job: 64,
     batch: 32,
   }))
@@ -144,7 +144,7 @@ test "the width of costs leaves room for their differences" {
   set_time_limit(120s)
   (steps, cost) = each((4, u16(1 << 13)), (1 << 16, u16(1 << 15)))
   line = line_across(steps, cost)
-  rows = read_rows(line, batches_with_narrowest_costs(line, Limits { job: steps, batch: 32 }))
+  rows = read_rows(line, batches_with_narrowest_costs(line, PartSizes { job: steps, batch: 32 }))
   last = steps + 2
   expect rows[0] == [pack(0, :east)] and rows[last] == [pack(0, :west)]
   for at in 1..last { expect rows[at] == [pack(0, :west), pack(at + 1, :east)] }
@@ -186,20 +186,20 @@ fn expect_true_linked_rows(grid: Grid, build: fn(Graph) -> List<Batch>) {
   }
 }
 
-test "rows are right with links, with any limits and any width of costs" (
+test "rows are right with links, with any sizes of parts and any width of costs" (
   movement: Movement,
   seed: Int,
 ) {
   set_time_limit(120s)
   var rng = random.new(seed)
   grid = model.random_linked_floors(16, 11, movement, 1 << rng.between(0, 6), edit rng)
-  limits = Limits { job: 1 << rng.between(4, 8), batch: 1 << rng.between(4, 8) }
+  sizes = PartSizes { job: 1 << rng.between(4, 8), batch: 1 << rng.between(4, 8) }
   is_widest = rng.below(4) == 0
   expect_true_linked_rows(grid, linked => {
     if is_widest {
-      batches_with_costs<u64>(linked, limits)
+      batches_with_costs<u64>(linked, sizes)
     } else {
-      batches_with_narrowest_costs(linked, limits)
+      batches_with_narrowest_costs(linked, sizes)
     }
   })
 }
@@ -214,7 +214,7 @@ test "rows are right where links cost about as much as narrow lanes can hold" {
   )
 
   grid = Grid.parse(".".repeat(40) + "#.#.#..", :four_way, links)
-  expect_true_linked_rows(grid, linked => batches_with_narrowest_costs(linked, Limits {
+  expect_true_linked_rows(grid, linked => batches_with_narrowest_costs(linked, PartSizes {
     job: 64,
     batch: 32,
   }))
@@ -240,7 +240,7 @@ test "no cheapest route by links costs as much as the bound that picks the width
   }
 }
 
-test "a draft keeps to each budget, and has the same rows however often it's stopped" (
+test "a graph's rows keep to each budget, and are the same however often they're stopped" (
   movement: Movement,
   seed: Int,
 ) {
@@ -249,17 +249,17 @@ test "a draft keeps to each budget, and has the same rows however often it's sto
   grid = model.random_linked_floors(20, 14, movement, 1 << rng.between(0, 4), edit rng)
   if grid.links.is_empty() { return }
   linked = linked_graph(grid)
-  limits = Limits { job: 1 << rng.between(4, 9), batch: 1 << rng.between(4, 8) }
-  whole = batches_with_narrowest_costs(linked, limits)
+  sizes = PartSizes { job: 1 << rng.between(4, 9), batch: 1 << rng.between(4, 8) }
+  whole = batches_with_narrowest_costs(linked, sizes)
   run_count = whole.sum(batch => batch.run_count())
 
-  var draft = Draft.new(), limit = 0
+  var rows = GraphRows.new(), limit = 0
   while limit < run_count {
-    expect limit < draft.fill(linked, Budget.of(limit), limits) <= run_count
-    expect draft.jobs.sum(job => job.found.sum(batch => batch.run_count())) <= 2 * limit
+    expect limit < rows.fill(linked, Budget.of(limit), sizes) <= run_count
+    expect rows.jobs.sum(job => job.rows.run_count()) <= 2 * limit
     limit += rng.between(1, run_count.ceil_div(2))
   }
 
-  expect draft.fill(linked, Budget.of(run_count), limits) == run_count
-  expect draft.into_batches() == whole
+  expect rows.fill(linked, Budget.of(run_count), sizes) == run_count
+  expect rows.into_batches() == whole
 }
