@@ -16,9 +16,10 @@ import ./grid as grids
 import ./link_rows { LinkRun }
 import ./network as networks { Network }
 import ./order as orders { Order, no_region }
-import ./rows { GraphRows }
-import ./runs { Rank, Run }
+import ./rows { Batch, GraphRows }
+import ./runs { Rank }
 import ./shelf { Shape, Shelf }
+import ./store { Slot, Store }
 import ./walks { is_allowed, is_reachable }
 
 pub type BadGrid = grids.BadGrid
@@ -44,60 +45,50 @@ TooManyRuns is Shown {
   fn text(self) -> Text { "the table would have too many runs: the limit is {@limit}" }
 }
 
-// A tile's place in the order, and its row's handle on the shelf.
+// A tile's place in the order, and its row's handle if that's on the shelf.
 data Seat { region: u32, rank: u32 where it < grids.max_tiles, row: u32 }
 
 // Each open tile has a row, which covers the network if its region is in that, and otherwise just
-// its region. It's empty if there's no way out. The rows of the links' starts are in `link_rows`,
-// in the order of the map's links, and are empty on the shelf.
-pub type Table {
-  pub readonly grid: Grid,
-  seats: List<Seat>,
-  shelf: Shelf,
-  network: Network,
-  link_rows: List<List<LinkRun>>,
-} where seats.size == grid.costs.size
+// its region. It's empty if there's no way out. The rows of the links' starts are stored in the
+// order of the map's links.
+pub type Table { pub readonly grid: Grid, seats: List<Seat>, store: Store, network: Network }
+  where seats.size == grid.costs.size
   claim tells_reach(@grid, @seats, @network)
   claim every tile, seat in @seats {
-    seat.region == no_region or steers(@grid, @seats, @shelf, @network, tile, seat.row)
+    if seat.region != no_region and @grid.link_number(tile) is none {
+      steers(@grid, @seats, @store.shelf, @network, tile, seat.row)
+    }
   }
-  claim @link_rows.size == @grid.links.size and every number, link in @grid.links {
-    steers_from_link(@grid, link.start, @link_rows[number])
-  }
+  claim steer_from_links(@grid, @store.link_start_rows)
 
-// Makes a table whose shelved rows have the sizes that `run_count` gives, and the runs that `read`
-// copies out. Both take a tile. Returns none unless each row has an allowed move for each
-// destination.
+// Makes a table whose rows have the sizes that `run_count` gives, and the runs that `read` copies
+// out. Both take a tile. Returns none unless each row has an allowed move for each destination.
 fn Table.of(
   grid: Grid,
   order: Order,
   take network: Network,
-  take of_links: List<List<LinkRun>>,
   run_count: fn(Size) -> Size,
-  read: pure fn(Size, edit [Run]),
+  read: pure fn(Size, edit [u32]),
 ) -> Table? {
   proved require order.lists_tiles_of(grid) and order.tells_reach_in(grid)
   proved require network.tells_reach_in(grid, order) and network.ranks_tiles_of(order)
 
-  if not are_usable(grid, order, network, of_links) { return none }
+  link_start_rows = try read_link_starts(grid, order, network, run_count, read)
 
-  // Rows are shelved in the order of their tiles, so that a character's next one is near its last.
-  tiles = order.regions.flatten()
+  // The others are shelved in the order of their tiles, so that a character's next row is near its
+  // last.
+  tiles = order.regions.flatten().filter(tile => grid.link_number(tile) is none)
   shapes = tiles.map(tile => Shape {
-    run_count: if grid.link_number(tile) is none { u32(run_count(tile)) } else { 0 },
+    run_count: u32(run_count(tile)),
     rank_count: u32(network.rank_count(order, order.places[tile].region)),
     allowed: graph.allowed_moves(grid, tile),
   })
 
   for row, tile in tiles {
-    if grid.link_number(tile) is not none { continue }
     if (shapes[row].run_count == 0) != (order.region_size(tile) == 1) { return none }
   }
 
-  (shelf, handles) = try Shelf.of(shapes, (row, edit out) => {
-    if not out.is_empty() { read(tiles[row], edit out) }
-  })
-
+  (shelf, handles) = try Shelf.of(shapes, (row, edit out) => read(tiles[row], edit out))
   var seats = order.places.map(place => Seat {
     region: place.region,
     rank: u32(network.first_rank(place.region) + place.rank),
@@ -117,26 +108,31 @@ fn Table.of(
   }
 
   proof seats_keep_the_order(grid, order, seats, shelf, network)
-  Table { grid, seats, shelf, network, link_rows: of_links }
+  Table { grid, seats, store: Store { shelf, link_start_rows }, network }
 }
 
-// Whether each link's start has a row, with an allowed move for each destination.
-fn are_usable(grid: Grid, order: Order, network: Network, of_links: [List<LinkRun>]) -> Bool {
-  claim if result {
-    of_links.size == grid.links.size
-      and every number, link in grid.links { steers_from_link(grid, link.start, of_links[number]) }
-  }
+// Returns the row of each link's start, or none unless each has an allowed move for each
+// destination.
+fn read_link_starts(
+  grid: Grid,
+  order: Order,
+  network: Network,
+  run_count: fn(Size) -> Size,
+  read: pure fn(Size, edit [u32]),
+) -> List<List<LinkRun>>? {
+  claim if result is some(rows) { steer_from_links(grid, rows) }
 
-  if of_links.size != grid.links.size { return false }
-  for number, link in grid.links {
+  var rows = List<List<LinkRun>>()
+  for link in grid.links {
     tile = grid.tile_at(link.start) else panic("a link starts on the map")
+    var row = List.filled(run_count(tile), u32(0))
+    read(tile, edit row)
     rank_count = network.rank_count(order, order.places[tile].region)
-    if not link_rows.is_usable(of_links[number], graph.allowed_moves(grid, tile), rank_count) {
-      return false
-    }
+    if not link_rows.is_usable(row, graph.allowed_moves(grid, tile), rank_count) { return none }
+    rows.push(row)
   }
 
-  true
+  rows
 }
 
 // The time that this takes grows a little more slowly than the square of the tiles in a region,
@@ -154,78 +150,82 @@ pub fn Table.build_within(take grid: Grid, run_limit: Int) -> Table fails TooMan
   network = Network.of(grid, order)
   built = find_rows(grid, order, network, run_limit) else fail TooManyRuns { limit: run_limit }
 
-  var shelves = List<Shelf>(), locations = List.filled(grid.costs.size, Location {})
-  var of_links = List.filled(grid.links.size, List<LinkRun>())
-  for piece in take built {
-    Section { rows, tiles, .. } = take piece.rows
-    for batch in take rows.into_batches() {
-      for (i, row) in batch.link_rows {
-        of_links[grid.link_number(tiles[batch.start + i]) else panic("a link starts there")] = row
-      }
+  var batches = List<Batch>()
+  for graph in take built { batches.append(graph.rows.into_batches()) }
 
-      for i, handle in batch.handles {
-        locations[tiles[batch.start + i]] = Location {
-          shelf: u32(shelves.size),
-          handle,
-          run_count: batch.shapes[i].run_count,
-        }
-      }
-
-      shelves.push(take batch.shelf)
+  var locations = List<Location?>.filled(grid.costs.size, none)
+  for number, batch in batches {
+    for i, entry in batch.entries {
+      locations[entry.tile] = Location { batch: u32(number), entry: u32(i) }
     }
   }
 
+  rows = MapRows { batches, locations }
   Table.of(
     grid,
     order,
     network,
-    of_links,
-    tile => locations[tile].run_count,
-    (tile, edit out) => shelves[locations[tile].shelf].read(locations[tile].handle, edit out),
+    tile => rows.size_of(tile),
+    (tile, edit out) => rows.read(tile, edit out),
   ) else panic("a build gives each destination an allowed move")
 }
 
-// The work on one region's rows, or on all of the network's if that's its first member. `tiles` has
-// the tile of each node.
-data Section { region: u32, rows: GraphRows = GraphRows.new(), tiles: List<u32> = [] }
-
-// Works out all of a map's rows, unless they have more runs than the limit.
+// Works out the rows of each of a map's graphs, unless they have more runs than the limit.
 fn find_rows(
   grid: Grid,
   order: Order,
   network: Network,
   run_limit: Int,
-) -> List<Budgeted<Section>>? {
+) -> List<Budgeted<GraphRows>>? {
   if run_limit < 0 { return none }
 
-  var pieces = List<Budgeted<Section>>()
-  if network.regions.first() is some(region) {
-    pieces.push(Budgeted.new(network.rank_count(order, region), Section { region }))
-  }
-
-  for number, tiles in order.regions {
-    region = u32(number)
-    if tiles.size == 1 or network.member(region) is not none { continue }
-    pieces.push(Budgeted.new(tiles.size, Section { region }))
-  }
-
-  run_count = Budget.of(run_limit).spend(edit pieces, (_, edit section, share) => {
-    graph = if network.member(section.region) is none {
-      Graph.of_region(grid, order.regions[section.region], order.places)
+  regions = first_regions(order, network)
+  var graphs =
+    regions.map(region => Budgeted.new(network.rank_count(order, region), GraphRows.new()))
+  run_count = Budget.of(run_limit).spend(edit graphs, (number, edit rows, share) => {
+    region = regions[number]
+    graph = if network.member(region) is none {
+      Graph.of_region(grid, order.regions[region], order.places)
     } else {
       Graph.of_network(grid, order, network)
     }
 
-    counted = section.rows.fill(graph, share)
-    section.tiles = take graph.tiles
-    counted
+    rows.fill(graph, share)
   })
 
-  if run_count > run_limit { none } else { pieces }
+  if run_count > run_limit { none } else { graphs }
 }
 
-// Where a build has put a tile's row, if it has any runs.
-data Location { shelf: u32 = 0, handle: u32 = 0, run_count: u32 = 0 }
+// Lists the first region of each graph. The network is one graph, and so is each other region,
+// unless it's a lone tile.
+fn first_regions(order: Order, network: Network) -> List<u32> {
+  var regions = copy network.regions.first_items(1)
+  for number, tiles in order.regions {
+    region = u32(number)
+    if tiles.size > 1 and network.member(region) is none { regions.push(region) }
+  }
+
+  regions
+}
+
+// All of a map's rows, still in the batches that they were found in. `locations` is indexed by
+// tile, and has none for a tile with no way out.
+type MapRows { batches: List<Batch>, locations: List<Location?> }
+
+data Location { batch: u32, entry: u32 }
+
+// Returns the number of runs in a tile's row.
+fn MapRows.size_of(self, tile: Size) -> Size {
+  at = @locations[tile] else return 0
+  @batches[at.batch].entries[at.entry].run_count
+}
+
+// Copies out the runs of a tile's row.
+fn MapRows.read(self, tile: Size, edit out: [u32]) {
+  at = @locations[tile] else return
+  batch = @batches[at.batch]
+  batch.store.read(batch.entries[at.entry].slot, edit out)
+}
 
 // Returns the first move of a cheapest route. No route starts or ends in a wall or off the map.
 pub inline fn Table.next_step(self, from: Cell, goal: Cell) -> Step {
@@ -248,19 +248,20 @@ pub inline fn Table.next_step(self, from: Cell, goal: Cell) -> Step {
 // Returns the move that a tile's row has for the destination with this rank.
 inline fn Table.stored_step(self, tile: Size, rank: Rank) -> Step {
   proved require tile < @seats.size and @seats[tile].region != no_region
-  proved require @grid.link_number(tile) is not none or @shelf.can_look_up(@seats[tile].row, rank)
+  proved require @grid.link_number(tile) is not none
+    or @store.shelf.can_look_up(@seats[tile].row, rank)
   claim result is :move(_) | :link(_)
   claim if result is :move(direction) { is_allowed(@grid, @grid.cell_at(tile), direction) }
   claim if result is :link(end) { walks.is_link(@grid, @grid.cell_at(tile), end) }
   claim never panics
 
-  number = @grid.link_number(tile) else return :move(@shelf.look_up(@seats[tile].row, rank))
+  number = @grid.link_number(tile) else return :move(@store.shelf.look_up(@seats[tile].row, rank))
   @step_from_link(number, rank)
 }
 
 // This isn't inlined into callers, or they'd be told that its guards could panic.
 fn Table.step_from_link(self, number: Size, rank: Rank) -> Step {
-  move = link_rows.look_up(@link_rows[number], rank)
+  move = link_rows.look_up(@store.link_start_rows[number], rank)
   if move == link_rows.by_link {
     :link(@grid.links[number].end)
   } else {
@@ -280,9 +281,12 @@ pub fn Table.can_reach(self, from: Cell, goal: Cell) -> Bool {
 }
 
 // The number of runs in all the rows. Each takes four bytes when it's saved.
-pub fn Table.run_count(self) -> Size { @shelf.run_count() + @link_rows.sum(row => row.size) }
+pub fn Table.run_count(self) -> Size { @store.run_count() }
 
-fn Table.row_size(self, tile: Size) -> Size {
-  if @grid.link_number(tile) is some(number) { return @link_rows[number].size }
-  if @seats[tile].region == no_region { 0 } else { @shelf.size_of(@seats[tile].row) }
+// Returns where a tile's row is stored, or none for a wall.
+inline fn Table.slot_of(self, tile: Size) -> Slot? {
+  if @grid.link_number(tile) is some(number) { return :link_start(u32(number)) }
+  if @seats[tile].region == no_region { none } else { :shelved(@seats[tile].row) }
 }
+
+fn Table.row_size(self, tile: Size) -> Size { @store.size_of(@slot_of(tile) else return 0) }

@@ -151,7 +151,7 @@ test "rows are right in a region that takes several jobs and pages" {
   grid = Grid.new(100, 100, costs, each(Movement.all))
   expect Order.of(grid).regions
     .any(tiles => tiles.size > max(shelf.page_size, rows.PartSizes {}.job))
-  expect checked_table(grid, 401).shelf is :paged(_)
+  expect checked_table(grid, 401).store.shelf is :paged(_)
 }
 
 test "rows are right on linked floors that take several jobs and pages" {
@@ -166,11 +166,11 @@ test "rows are right on linked floors that take several jobs and pages" {
   expect sizes.size > 1
     and sizes.sum() > shelf.page_size
     and sizes.any(size => size > rows.PartSizes {}.job)
-  expect checked_table(grid, 701).shelf is :paged(_)
+  expect checked_table(grid, 701).store.shelf is :paged(_)
 }
 
 test "rows are right in a corridor that's too long to be worth paging" {
   set_time_limit(120s)
   grid = Grid.new(45_000, 1, List.filled_by(45_000, x => u8(1 + x % 9)), :eight_way)
-  expect checked_table(grid, 14_999).shelf is :plain(_)
+  expect checked_table(grid, 14_999).store.shelf is :plain(_)
 }

@@ -16,7 +16,7 @@ pub data LinkMoves { node: u32, lane: Size, choices: List<Choices> }
 // `walking` has a row for each of the outlook's, and a lane for each node of the part. Its stride
 // is a multiple of `lane_count`. Any move will do in its padding, and in the lane of a link's
 // start.
-pub data BestMoves { walking: Matrix<MoveSet>, of_links: List<LinkMoves> }
+pub data BestMoves { walking: Matrix<MoveSet>, link_moves: List<LinkMoves> }
 
 pub simd fn best_moves<T: Cost>(view: Outlook<T>, part: Atlas<T>, nodes: [Node]) -> BestMoves {
   size = part.end - part.start
@@ -26,10 +26,10 @@ pub simd fn best_moves<T: Cost>(view: Outlook<T>, part: Atlas<T>, nodes: [Node])
 
   stride = size.round_up(lane_count)
   var moves = Matrix { stride, items: List.filled(view.row_count * stride, any_move) }
-  var of_links = List<LinkMoves>()
+  var link_moves = List<LinkMoves>()
   for lane, node in view.ring {
     if part.has(node) {
-      of_links.push(LinkMoves { node, lane, choices: List.filled(view.row_count, any_choice) })
+      link_moves.push(LinkMoves { node, lane, choices: List.filled(view.row_count, any_choice) })
     }
   }
 
@@ -77,7 +77,7 @@ pub simd fn best_moves<T: Cost>(view: Outlook<T>, part: Atlas<T>, nodes: [Node])
     }
 
     // A link's start gets its walking moves from there, and the link too wherever that's as cheap.
-    for edit link in of_links {
+    for edit link in link_moves {
       own = link.node - part.start
       for row in start..end {
         if row == own { continue }
@@ -88,7 +88,7 @@ pub simd fn best_moves<T: Cost>(view: Outlook<T>, part: Atlas<T>, nodes: [Node])
     }
   }
 
-  BestMoves { walking: moves, of_links }
+  BestMoves { walking: moves, link_moves }
 }
 
 // Returns the first moves of the routes whose costs are `inside`, and then those of `exits`.

@@ -7,35 +7,30 @@ import ./atlas { Atlas }
 import ./budget { Budget, Budgeted }
 import ./compressor { Compressor }
 import ./graph { Graph, Node, opposite }
-import ./link_rows { LinkRun }
+import ./link_rows
 import ./matrix { Cost }
-import ./moves { lane_count }
-import ./outlook { Outlook }
+import ./moves { BestMoves, lane_count }
+import ./outlook { Outlook, Stretch }
 import ./shelf { Shape, Shelf }
+import ./store { Slot, Store }
 import ./survey { Survey, turn_back_cost }
 
 // The most sources in a job and in a batch. Any sizes give the same rows.
 pub data PartSizes { job: Size = 6000, batch: Size = 128 }
 
-// The rows of a graph's nodes from `start` on. They wait on a small shelf of their own, to save
-// memory. A link's start has an empty row there, and its real one in `link_rows`, after its place
-// in the batch.
-pub data Batch {
-  start: Size,
-  shelf: Shelf,
-  shapes: List<Shape>,
-  handles: List<u32>,
-  link_rows: List<(Size, List<LinkRun>)>,
-}
+// Says where a tile's row is in its batch's store.
+pub data Entry { tile: u32, run_count: u32, slot: Slot }
 
-fn Batch.run_count(self) -> Size { @shelf.run_count() + @link_rows.sum(((_, row)) => row.size) }
+// The rows of some tiles that were compressed together. They wait in a small store of their own, to
+// save memory.
+pub data Batch { store: Store, entries: List<Entry> }
 
 // The rows that one job has found so far.
 data JobRows { batches: List<Batch> = [] }
 
-fn JobRows.row_count(self) -> Size { @batches.sum(batch => batch.handles.size) }
+fn JobRows.row_count(self) -> Size { @batches.sum(batch => batch.entries.size) }
 
-fn JobRows.run_count(self) -> Size { @batches.sum(batch => batch.run_count()) }
+fn JobRows.run_count(self) -> Size { @batches.sum(batch => batch.store.run_count()) }
 
 // The rows that have been found so far for one graph, which is either a region that no link touches
 // or all of those that links do.
@@ -57,8 +52,7 @@ pub fn GraphRows.fill(
   @fill_using<u64>(graph, budget, sizes)
 }
 
-// Once it's full, these have the row of each node with a way out between them, in the order of the
-// nodes.
+// Once they're all found, these have the row of each tile with a way out between them.
 pub fn GraphRows.into_batches(take self) -> List<Batch> {
   var batches = List<Batch>()
   for job in take @jobs { batches.append(take job.rows.batches) }
@@ -129,22 +123,26 @@ fn GraphRows.fill_using<T: Cost>(edit self, graph: Graph, budget: Budget, sizes:
     (home, part) = jobs[number]
     region = graph.regions[home]
     var job = Job {
-      first_node: region.first,
+      nodes: region.nodes,
+      tiles: graph.tiles[region.first..][..region.nodes.size],
+      sizes,
       rank_count: graph.tiles.size,
       run_limit: share.limit,
       resume_at: part.start + rows.row_count(),
       run_count: rows.run_count(),
     }
 
-    job.add_part(edit rows, part, Outlook.of(part, home, survey), region.nodes, sizes)
+    job.add_part(edit rows, part, Outlook.of(part, home, survey))
     job.run_count
   })
 }
 
-// `first_node` is where the nodes of the job's region begin among its graph's. The job's nodes
-// before `resume_at` got their rows in an earlier round.
+// `nodes` are those of the job's region, and `tiles` has the tile of each. The job's nodes before
+// `resume_at` got their rows in an earlier round.
 data Job {
-  first_node: Size,
+  nodes: [Node],
+  tiles: [u32],
+  sizes: PartSizes,
   rank_count: Size,
   run_limit: Int,
   resume_at: Size,
@@ -153,50 +151,60 @@ data Job {
 }
 
 // allow(may-not-terminate): it follows the tree of parts
-fn Job.add_part<T: Cost>(
-  edit self,
-  edit rows: JobRows,
-  part: Atlas<T>,
-  take view: Outlook<T>,
-  nodes: [Node],
-  sizes: PartSizes,
-) {
+fn Job.add_part<T: Cost>(edit self, edit rows: JobRows, part: Atlas<T>, take view: Outlook<T>) {
   if part.end <= @resume_at or @run_count > @run_limit { return }
-  if not part.is_within(sizes.batch) {
-    for side, half_view in take view.split(part, nodes) {
-      @add_part(edit rows, part.halves[side], half_view, nodes, sizes)
+  if not part.is_within(@sizes.batch) {
+    for side, half_view in take view.split(part, @nodes) {
+      @add_part(edit rows, part.halves[side], half_view)
     }
 
     return
   }
 
-  best = moves.best_moves(view, part, nodes)
+  best = moves.best_moves(view, part, @nodes)
   for start in max(part.start, @resume_at)..part.end by lane_count {
     size = min(lane_count, part.end - start)
     @compressor.run(best.walking, start - part.start, size, view.stretches)
-    var shapes = List.filled_by(size, lane => Shape {
-      run_count: u32(@compressor.row(lane).size),
-      rank_count: u32(@rank_count),
-    })
-
-    var of_links = List<(Size, List<LinkRun>)>()
-    for link in best.of_links {
-      if not (start <= link.node < start + size) { continue }
-      choices = view.stretches.map(stretch => link.choices[stretch.row])
-      of_links.push((link.node - start, link_rows.compress(view.stretches, choices)))
-      shapes[link.node - start].run_count = 0
-    }
-
-    (shelf, handles) = Shelf.of(
-      shapes,
-      (lane, edit out) => out.copy_from(@compressor.row(lane)[..out.size]),
-    ) else panic("a compressed row ascends from rank 0")
-    batch = Batch { start: @first_node + start, shelf, shapes, handles, link_rows: of_links }
+    batch = @batch_of(start, size, best, view.stretches)
 
     // A batch that doesn't fit is counted but not kept, since one from each job could take
     // gigabytes.
-    @run_count += batch.run_count()
+    @run_count += batch.store.run_count()
     if @run_count > @run_limit { return }
     rows.batches.push(batch)
   }
+}
+
+// Collects the rows of `size` nodes from `start` on. The compressor has those that only walk.
+fn Job.batch_of(self, start: Size, size: Size, best: BestMoves, stretches: [Stretch]) -> Batch {
+  var lanes = List<Size>.filled_by(size, lane => lane)
+  lanes.retain(lane => not best.link_moves.any(link => link.node == start + lane))
+  var batch = @shelve(start, lanes)
+  for link in best.link_moves {
+    if not (start <= link.node < start + size) { continue }
+    row = link_rows.compress(stretches, stretches.map(stretch => link.choices[stretch.row]))
+    run_count = u32(row.size)
+    slot = batch.store.add_link_start(row)
+    batch.entries.push(Entry { tile: @tiles[link.node], run_count, slot })
+  }
+
+  batch
+}
+
+// Makes a batch of the compressor's rows in these lanes. Its first lane is node `start`.
+fn Job.shelve(self, start: Size, lanes: [Size]) -> Batch {
+  shapes = lanes.map(lane => Shape {
+    run_count: u32(@compressor.row(lane).size),
+    rank_count: u32(@rank_count),
+  })
+
+  (shelf, handles) = Shelf.of(shapes, (i, edit out) => out.copy_from(@compressor.row(lanes[i])))
+    else panic("a compressed row ascends from rank 0")
+  entries = List.filled_by(lanes.size, i => Entry {
+    tile: @tiles[start + lanes[i]],
+    run_count: shapes[i].run_count,
+    slot: :shelved(handles[i]),
+  })
+
+  Batch { store: Store { shelf }, entries }
 }

@@ -22,22 +22,17 @@ fn batches_with_costs<T: Cost>(graph: Graph, sizes: PartSizes) -> List<Batch> {
   rows.into_batches()
 }
 
-// Reads the row of each of a graph's nodes, and checks that the batches have them in order. A node
-// that's in no batch gets no runs.
+// Reads the row of each of a graph's nodes, and checks that none has two. A node that's in no batch
+// gets no runs.
 fn read_rows(graph: Graph, batches: [Batch]) -> List<List<u32>> {
-  var rows = List.filled(graph.tiles.size, List<u32>()), next_node = 0
+  nodes = Map.of_pairs(List.filled_by(graph.tiles.size, node => (graph.tiles[node], node)))
+  var rows = List.filled(graph.tiles.size, List<u32>())
   for batch in batches {
-    expect batch.start >= next_node
-    next_node = batch.start + batch.handles.size
-    for i, handle in batch.handles {
-      edit row = rows[batch.start + i]
-      row.grow_to(batch.shelf.size_of(handle), 0)
-      batch.shelf.read(handle, edit row)
-    }
-
-    for (i, row) in batch.link_rows {
-      expect rows[batch.start + i].is_empty()
-      rows[batch.start + i] = row
+    for entry in batch.entries {
+      edit row = rows[nodes.get(entry.tile) else panic("the tile isn't in the graph")]
+      expect row.is_empty() and entry.run_count == batch.store.size_of(entry.slot)
+      row.grow_to(entry.run_count, 0)
+      batch.store.read(entry.slot, edit row)
     }
   }
 
@@ -251,7 +246,7 @@ test "a graph's rows keep to each budget, and are the same however often they're
   linked = linked_graph(grid)
   sizes = PartSizes { job: 1 << rng.between(4, 9), batch: 1 << rng.between(4, 8) }
   whole = batches_with_narrowest_costs(linked, sizes)
-  run_count = whole.sum(batch => batch.run_count())
+  run_count = whole.sum(batch => batch.store.run_count())
 
   var rows = GraphRows.new(), limit = 0
   while limit < run_count {

@@ -61,17 +61,12 @@ pub fn Table.to_bytes(self) -> List<u8> {
   out[header.size..links_start].copy_from(@grid.costs)
   out[links_start..bounds[0]].copy_from(links)
   parallel.parts(edit out, bounds, (job, edit part) => {
-    var at: Size = 0, buffer = List<Run>()
+    var at: Size = 0, buffer = List<u32>()
     for tile in job * tiles_per_job..min((job + 1) * tiles_per_job, tile_count) {
       size = @row_size(tile)
       part.store_le32(at, u32(size))
       buffer.grow_to(size, 0)
-      if @grid.link_number(tile) is some(number) {
-        buffer[..size].copy_from(@link_rows[number])
-      } else if size > 0 {
-        @shelf.read(@seats[tile].row, edit buffer[..size])
-      }
-
+      if @slot_of(tile) is some(slot) { @store.read(slot, edit buffer[..size]) }
       write_runs(buffer[..size], edit part[at + 4..][..4 * size])
       at += 4 + 4 * size
     }
@@ -124,17 +119,10 @@ fn read_table(bytes: [u8], start: Size, version: u8, checksum: u32) -> Table {
     if cost == grids.wall and bounds[tile + 1] != bounds[tile] + 4 { fail BadBytes.damaged }
   }
 
-  of_links = grid.links.map(link => {
-    tile = link.start.y * grid.width + link.start.x
-    saved = rest[bounds[tile] + 4..bounds[tile + 1]]
-    List.filled_by(saved.size / 4, i => saved.load_le32(4 * i))
-  })
-
   Table.of(
     grid,
     order,
     Network.of(grid, order),
-    of_links,
     tile => (bounds[tile + 1] - bounds[tile]) / 4 - 1,
     (tile, edit row) => read_runs(rest[bounds[tile] + 4..bounds[tile + 1]], edit row),
   ) else fail BadBytes.damaged
@@ -156,13 +144,13 @@ fn row_bounds(saved: [u8], tile_count: Size) -> List<Size> fails BadBytes {
   bounds
 }
 
-simd fn write_runs(row: [Run], edit saved: [u8]) {
+simd fn write_runs(row: [u32], edit saved: [u8]) {
   require saved.size == 4 * row.size
 
   for i, run in row { saved.store_le32(4 * i, run) }
 }
 
-simd fn read_runs(saved: [u8], edit out: [Run]) {
+simd fn read_runs(saved: [u8], edit out: [u32]) {
   require saved.size == 4 * out.size
 
   for i, edit run in out { run = saved.load_le32(4 * i) }

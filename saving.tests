@@ -14,7 +14,7 @@ fn words(numbers: [u32]) -> List<u8> { numbers.flat_map(number => number.le_byte
 const corner = "..\n#."
 
 // The bytes of a table for that map, with any rows and a correct checksum.
-fn corner_bytes(rows: [List<Run>]) -> List<u8> {
+fn corner_bytes(rows: [List<u32>]) -> List<u8> {
   var bytes = concat(["1STP", [1, 4], [2, 0, 0, 0], [2, 0, 0, 0], [1, 1, 0, 1]])
   for row in rows {
     bytes.put_le32(u32(row.size))
@@ -125,7 +125,7 @@ test "bad bytes say what's wrong with them" {
 }
 
 test "a correct checksum doesn't excuse rows that can't be used" {
-  cases: List<List<List<Run>>> = [
+  cases: List<List<List<u32>>> = [
     [[0b010], [0b011, 0b10_010], [], [0]],           // A move leads into the wall.
     [[0b001], [0b011, 0b10_010], [], []],            // An open tile has no runs.
     [[0b001], [0b011, 0b10_010], [0], [0]],          // The wall has one.

@@ -24,8 +24,7 @@ spec fn has_allowed_row(grid: Grid, shelf: Shelf, tile: Int, handle: Int) -> Boo
   }
 }
 
-// Whether that row can also be searched for each other tile that can be reached, unless the tile is
-// a link's start.
+// Whether that row can also be searched for each other tile that can be reached.
 spec fn steers(
   grid: Grid,
   seats: [Seat],
@@ -35,9 +34,7 @@ spec fn steers(
   handle: Int,
 ) -> Bool {
   has_allowed_row(grid, shelf, tile, handle) and tile < seats.size and every other, seat in seats {
-    if other != tile
-        and grid.link_number(tile) is none
-        and network.leads(seats[tile].region, seat.region) {
+    if other != tile and network.leads(seats[tile].region, seat.region) {
       shelf.can_look_up(handle, seat.rank)
     }
   }
@@ -57,6 +54,11 @@ spec fn steers_from_link(grid: Grid, start: Cell, row: [LinkRun]) -> Bool {
     }
 }
 
+spec fn steer_from_links(grid: Grid, rows: [List<LinkRun>]) -> Bool {
+  rows.size == grid.links.size
+    and every number, link in grid.links { steers_from_link(grid, link.start, rows[number]) }
+}
+
 // The same as `steers`, before there are any seats.
 spec fn steers_in(
   grid: Grid,
@@ -71,7 +73,6 @@ spec fn steers_in(
     and tile < order.places.size
     and every other, place in order.places {
       if other != tile
-          and grid.link_number(tile) is none
           and network.leads(order.places[tile].region, place.region)
           and network.first_rank(place.region) + place.rank < grids.max_tiles {
         shelf.can_look_up(handle, network.first_rank(place.region) + place.rank)
@@ -102,10 +103,8 @@ proof fn held_row_steers(
     and network.tells_reach_in(grid, order)
     and network.ranks_tiles_of(order)
   require shelf.holds(handle, shape)
-  require if grid.link_number(tile) is none {
-    (shape.run_count == 0) == (order.region_size(tile) == 1)
-  }
-
+  require grid.link_number(tile) is none
+  require (shape.run_count == 0) == (order.region_size(tile) == 1)
   require shape.rank_count == network.rank_count(order, order.places[tile].region)
   require every direction: Direction {
     runs.has_move(shape.allowed, direction) == is_allowed(grid, grid.cell_at(tile), direction)
@@ -114,9 +113,7 @@ proof fn held_row_steers(
   claim steers_in(grid, order, shelf, network, tile, handle)
 
   prove every other, place in order.places {
-    if other != tile
-        and grid.link_number(tile) is none
-        and network.leads(order.places[tile].region, place.region) {
+    if other != tile and network.leads(order.places[tile].region, place.region) {
       shape.run_count > 0 and network.first_rank(place.region) + place.rank < shape.rank_count
     }
   } by {
@@ -149,12 +146,16 @@ proof fn seats_keep_the_order(
 ) {
   require network.tells_reach_in(grid, order) and are_placed_as(seats, order, network)
   require every tile, seat in seats {
-    seat.region == no_region or steers_in(grid, order, shelf, network, tile, seat.row)
+    if seat.region != no_region and grid.link_number(tile) is none {
+      steers_in(grid, order, shelf, network, tile, seat.row)
+    }
   }
 
   claim tells_reach(grid, seats, network)
   claim every tile, seat in seats {
-    seat.region == no_region or steers(grid, seats, shelf, network, tile, seat.row)
+    if seat.region != no_region and grid.link_number(tile) is none {
+      steers(grid, seats, shelf, network, tile, seat.row)
+    }
   }
 }
 
