@@ -1,6 +1,7 @@
 import random
 import ./helpers { Side, at, destinations_of, link, table_of }
 import ./model
+import ./rows
 
 test "a character goes around ground that's dearer than the detour" {
   expect table_of(".4.\n...", :four_way).next_step(at(0, 0), at(2, 0)) == :move(:south)
