@@ -5,6 +5,7 @@ import ./graph { Node }
 import ./link_rows { Choices, any_choice, by_link }
 import ./matrix { Cost, Matrix, block_size, cheaper, load_block, offer_all, store_block }
 import ./outlook { Outlook, chunk_size }
+import ./rings { Exit, exit_costs }
 import ./runs { MoveSet, any_move }
 
 // Moves are compressed this many sources at a time.
@@ -21,14 +22,14 @@ pub data BestMoves { walking: Matrix<MoveSet>, link_moves: List<LinkMoves> }
 pub simd fn best_moves<T: Cost>(view: Outlook<T>, part: Atlas<T>, nodes: [Node]) -> BestMoves {
   size = part.end - part.start
   inside = part.costs_from(List.filled_by(size, i => u32(part.start + i)))
-  exits = outlook.exit_costs(part, inside, view.ring, nodes)
+  exits = exit_costs(part, inside, view.ring, nodes)
   first = first_moves(part, inside, exits, view.ring, nodes)
 
   stride = size.round_up(lane_count)
   var moves = Matrix { stride, items: List.filled(view.row_count * stride, any_move) }
   var link_moves = List<LinkMoves>()
-  for lane, node in view.ring {
-    if part.has(node) {
+  for lane, exit in view.ring {
+    if exit is :link_from(node) {
       link_moves.push(LinkMoves { node, lane, choices: List.filled(view.row_count, any_choice) })
     }
   }
@@ -97,7 +98,7 @@ simd fn first_moves<T: Cost>(
   part: Atlas<T>,
   inside: Matrix<T>,
   exits: Matrix<T>,
-  ring: [u32],
+  ring: [Exit],
   nodes: [Node],
 ) -> Matrix<u16> {
   size = part.end - part.start
@@ -128,7 +129,7 @@ simd fn first_moves<T: Cost>(
       next_row = if part.has(next) {
         next - part.start
       } else {
-        size + (ring.find(next) else panic("it's on the ring"))
+        size + (ring.find(:step_to(next)) else panic("it's on the ring"))
       }
 
       (step, move) = (T.of_int(node.costs[direction]), u16(1) << direction)

@@ -1,26 +1,29 @@
 // What the sources in one part need to know about all the destinations that they can reach.
 //
-// Any route out of the part crosses its ring, which is the nodes just outside it. So the best moves
-// to a destination outside depend only on the costs to it from the ring, and only on the
-// differences between those. Destinations with the same differences share one pattern. The smaller
-// the part, the fewer patterns there are, and each half's can be worked out from the whole's.
-//
-// A link is one more way out, wherever it ends. So the ring also lists each node inside the part
-// where a link starts, and there it stands for having taken that link.
+// Any route out of the part takes an exit of its ring. So the best moves to a destination outside
+// depend only on the costs to it from those exits, and only on the differences between them.
+// Destinations with the same differences share one pattern. The smaller the part, the fewer
+// patterns there are, and each half's can be worked out from the whole's.
 
 import ./atlas { Atlas }
 import ./graph { Node }
 import ./matrix { Cost, Matrix, block_size, load_block, offer, offer_all, store_block }
 import ./parts
 import ./patterns { Patterns }
+import ./rings { Exit, exit_costs, nodes_around, ring_of }
 import ./survey { Survey }
 
 // The destinations from rank `start` up to the next stretch's all have this row of an outlook.
 pub data Stretch { start: u32, row: u32 }
 
-// `costs` has a lane for each node of the ring. Its first rows are for the part's own nodes, in
+// `costs` has a lane for each exit of the ring. Its first rows are for the part's own nodes, in
 // turn, and the others are patterns.
-pub data Outlook<T> { ring: List<u32>, costs: Matrix<T>, row_count: Size, stretches: List<Stretch> }
+pub data Outlook<T> {
+  ring: List<Exit>,
+  costs: Matrix<T>,
+  row_count: Size,
+  stretches: List<Stretch>,
+}
 
 // This many rows are worked on at a time, so that they stay in the cache.
 pub const chunk_size = 64
@@ -31,11 +34,7 @@ const no_row = u32.max_value()
 // Works out the outlook of a part of the `home` region from scratch.
 pub fn Outlook.of<T: Cost>(part: Atlas<T>, home: Size, survey: Survey<T>) -> Outlook<T> {
   (regions, rank_count) = (survey.graph.regions, survey.graph.tiles.size)
-  var ring = ring_of(part, regions[home].nodes)
-  for jump in survey.graph.jumps_from(home) {
-    if part.has(jump.start.node) { ring.push(jump.start.node) }
-  }
-
+  ring = ring_of(part, regions[home].nodes, survey.graph.jumps_from(home))
   size = part.end - part.start
   var patterns = Patterns<T>.new(size, ring.size, rank_count / 8)
   var rows = List.filled(rank_count, no_row)
@@ -45,7 +44,7 @@ pub fn Outlook.of<T: Cost>(part: Atlas<T>, home: Size, survey: Survey<T>) -> Out
 
   if not ring.is_empty() {
     var numbers = [u32(0); parts.max_leaf_size]
-    survey.spread(home, part, ring, (at, leaf, costs) => {
+    survey.spread(home, ring, (at, leaf, costs) => {
       if at == home and part.has(leaf[0]) {
         for i, node in leaf {
           patterns.costs.row(node - part.start).copy_from(costs.row(i))
@@ -81,46 +80,6 @@ inline fn joined_up(count: Size, stretch_at: fn(Size) -> Stretch) -> List<Stretc
   stretches
 }
 
-// Lists the nodes just outside a part, in the order of their neighbors inside. Each half then has
-// one stretch of them, or nearly so, which is quick to copy.
-fn ring_of<T>(part: Atlas<T>, nodes: [Node]) -> List<u32> {
-  var ring = Set<u32>()
-  for gate in part.border().sorted() {
-    for next in nodes[gate].neighbors {
-      if not part.has(next) { ring.add(next) }
-    }
-  }
-
-  ring.keys()
-}
-
-// Given the costs from some sources to each node of a part, returns those to each node of its ring,
-// by routes that only leave the part at their last step.
-pub simd fn exit_costs<T: Cost>(
-  part: Atlas<T>,
-  inside: Matrix<T>,
-  ring: [u32],
-  nodes: [Node],
-) -> Matrix<T> {
-  var exits = Matrix<T>.new(ring.size, inside.stride)
-  for row, exit in ring {
-    // A link's own cost is counted in the costs from it.
-    if part.has(exit) {
-      exits.row(row).copy_from(inside.row(exit - part.start))
-      continue
-    }
-
-    for direction, gate in nodes[exit].neighbors {
-      if part.has(gate) {
-        leg = T.of_int(nodes[gate].costs[graph.opposite[direction]])
-        offer(edit exits.row(row), inside.row(gate - part.start), leg)
-      }
-    }
-  }
-
-  exits
-}
-
 // Some lanes that are next to each other both in the row that they're from and in the one they go
 // to.
 data LaneSpan { from: Size, to: Size, size: Size }
@@ -130,7 +89,7 @@ data LaneSpan { from: Size, to: Size, size: Size }
 data Half<T> {
   first_row: Size,
   size: Size,
-  ring: List<u32>,
+  ring: List<Exit>,
   kept: List<LaneSpan>,
   added: LaneSpan,
   patterns: Patterns<T>,
@@ -141,28 +100,22 @@ data Half<T> {
 pub fn Outlook.split<T: Cost>(take self, part: Atlas<T>, nodes: [Node]) -> List<Outlook<T>> {
   var seam = List<u32>(), halves = List<Half<T>>()
   for half in part.halves {
-    var ring = List<u32>(), kept = List<LaneSpan>()
-    for lane, node in @ring {
-      is_kept = if part.has(node) {
-        half.has(node)
-      } else {
-        nodes[node].neighbors.any(next => half.has(next))
-      }
-
-      if not is_kept { continue }
+    var ring = List<Exit>(), kept = List<LaneSpan>()
+    for lane, exit in @ring {
+      if not exit.leaves(half, nodes) { continue }
       if edit kept.last() is some(span) and span.from + span.size == lane {
         span.size += 1
       } else {
         kept.push(LaneSpan { from: lane, to: ring.size, size: 1 })
       }
 
-      ring.push(node)
+      ring.push(exit)
     }
 
-    across = ring_of(half, nodes).filter(node => part.has(node))
+    across = nodes_around(half, nodes).filter(node => part.has(node))
     added = LaneSpan { from: seam.size, to: ring.size, size: across.size }
     seam.extend(across)
-    ring.extend(across)
+    for node in across { ring.push(:step_to(node)) }
     size = half.end - half.start
     patterns = Patterns<T>.new(size, ring.size, @row_count - size)
     halves.push(Half {

@@ -12,8 +12,13 @@ fn expect_true_to_costs(
   whole: Atlas<u32>,
   region: Region,
 ) {
-  expect outlook.ring.sorted() == ring_of(part, region.nodes).sorted()
-  lowest = whole.costs_from(outlook.ring)
+  around = outlook.ring.map(exit => {
+    :step_to(node) = exit else panic("this map has no links")
+    node
+  })
+
+  expect around.sorted() == nodes_around(part, region.nodes).sorted()
+  lowest = whole.costs_from(around)
   for node, rank in region.ranks {
     row = outlook.stretches[outlook.stretches.partition_point(it => it.start <= rank) - 1].row
     errors = Set.of(

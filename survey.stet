@@ -8,6 +8,7 @@ import parallel
 import ./atlas { Atlas, Source }
 import ./graph { Graph, Jump }
 import ./matrix { Cost, Matrix, offer, offer_all }
+import ./rings { Exit }
 
 // A link's lane may also turn back at this cost, and go on from its start without taking it. That's
 // never part of a best route. It gives every lane a cost to all that the part can reach, and it
@@ -81,24 +82,13 @@ fn costs_by_links<T: Cost>(whole: Atlas<T>, jumps: [Jump], sources: [Source<T>])
   taken
 }
 
-// Finds the cheapest routes from each node of `ring`, which is that of a part of the `home` region.
-// A node that's inside the part stands for taking its link. `visit` gets each leaf that can be
-// reached, as its region, its nodes and a row of costs for each.
-pub fn Survey.spread<T: Cost>(
-  self,
-  home: Size,
-  part: Atlas<T>,
-  ring: [u32],
-  visit: fn(Size, [u32], Matrix<T>),
-) {
+// Finds the cheapest routes from each exit of `ring`, which is that of a part of the `home` region.
+// `visit` gets each leaf that can be reached, as its region, its nodes and a row of costs for each.
+pub fn Survey.spread<T: Cost>(self, home: Size, ring: [Exit], visit: fn(Size, [u32], Matrix<T>)) {
   var sources = List.filled(@atlases.size, List<Source<T>>())
-  sources[home] = atlas.sources_at<T>(ring)
-  for edit source in sources[home] {
-    if part.has(source.node) { source.cost = T.of_int(turn_back_cost) }
-  }
-
+  sources[home] = walking_sources<T>(ring)
   if not @graph.jumps_from(home).is_empty() {
-    landed = @costs_to_ends(home, part, sources[home])
+    landed = @costs_to_ends(home, ring)
     for i, jump in @graph.jumps {
       for lane, cost in landed.row(i)[..ring.size] {
         if cost == T.no_route() { continue }
@@ -113,14 +103,22 @@ pub fn Survey.spread<T: Cost>(
   }
 }
 
+// Returns where each exit's lane sets off on foot. A link's does that by turning back.
+fn walking_sources<T: Cost>(ring: [Exit]) -> List<Source<T>> {
+  List.filled_by(ring.size, lane => match ring[lane] {
+    :step_to(node) => Source { lane: u32(lane), node, cost: T.of_int(0) }
+    :link_from(node) => Source { lane: u32(lane), node, cost: T.of_int(turn_back_cost) }
+  })
+}
+
 // Returns the cheapest routes from a ring that finish by taking each link of the graph.
-fn Survey.costs_to_ends<T: Cost>(self, home: Size, part: Atlas<T>, ring: [Source<T>]) -> Matrix<T> {
+fn Survey.costs_to_ends<T: Cost>(self, home: Size, ring: [Exit]) -> Matrix<T> {
   jumps = @graph.jumps_from(home)
-  var taken = costs_by_links(@atlases[home], jumps, ring)
-  for row, jump in jumps {
-    if not part.has(jump.start.node) { continue }
-    lane = ring.find_where(it => it.node == jump.start.node) else panic("it's on the ring")
-    taken.at(row, lane) = T.of_int(jump.cost)
+  var taken = costs_by_links(@atlases[home], jumps, walking_sources<T>(ring))
+  for lane, exit in ring {
+    :link_from(start) = exit else continue
+    row = jumps.partition_point(jump => jump.start.node < start)
+    taken.at(row, lane) = T.of_int(jumps[row].cost)
   }
 
   var landed = Matrix<T>.new(@graph.jumps.size, ring.size)
