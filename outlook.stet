@@ -99,94 +99,110 @@ data Half<T> {
 // Returns the outlook of each of a part's halves.
 pub fn Outlook.split<T: Cost>(take self, part: Atlas<T>, nodes: [Node]) -> List<Outlook<T>> {
   var seam = List<u32>(), halves = List<Half<T>>()
-  for half in part.halves {
-    var ring = List<Exit>(), kept = List<LaneSpan>()
-    for lane, exit in @ring {
-      if not exit.leaves(half, nodes) { continue }
-      if edit kept.last() is some(span) and span.from + span.size == lane {
-        span.size += 1
-      } else {
-        kept.push(LaneSpan { from: lane, to: ring.size, size: 1 })
-      }
+  for half in part.halves { halves.push(@begin_half(part, half, nodes, edit seam)) }
 
-      ring.push(exit)
+  // Spans are copied in whole blocks, which may reach past the last row.
+  @costs.items.grow_by(block_size, T.no_route())
+  @fill_halves(edit halves, part, seam, nodes)
+
+  var outlooks = List<Outlook<T>>()
+  for half in take halves { outlooks.push(half.into_outlook(@stretches)) }
+  outlooks
+}
+
+// Returns a half that has its ring, but no costs yet. The nodes that it steps to in the other half
+// are added to `seam`.
+fn Outlook.begin_half<T: Cost>(
+  self,
+  part: Atlas<T>,
+  half: Atlas<T>,
+  nodes: [Node],
+  edit seam: List<u32>,
+) -> Half<T> {
+  var ring = List<Exit>(), kept = List<LaneSpan>()
+  for lane, exit in @ring {
+    if not exit.leaves(half, nodes) { continue }
+    if edit kept.last() is some(span) and span.from + span.size == lane {
+      span.size += 1
+    } else {
+      kept.push(LaneSpan { from: lane, to: ring.size, size: 1 })
     }
 
-    across = nodes_around(half, nodes).filter(node => part.has(node))
-    added = LaneSpan { from: seam.size, to: ring.size, size: across.size }
-    seam.extend(across)
-    for node in across { ring.push(:step_to(node)) }
-    size = half.end - half.start
-    patterns = Patterns<T>.new(size, ring.size, @row_count - size)
-    halves.push(Half {
-      first_row: half.start - part.start,
-      size,
-      ring,
-      kept,
-      added,
-      patterns,
-      rows: List.filled(@row_count, u32(0)),
-    })
+    ring.push(exit)
   }
 
-  // A route from the seam either stays in the part, or leaves by way of its ring.
+  across = nodes_around(half, nodes).filter(node => part.has(node))
+  added = LaneSpan { from: seam.size, to: ring.size, size: across.size }
+  seam.extend(across)
+  for node in across { ring.push(:step_to(node)) }
+
+  size = half.end - half.start
+  patterns = Patterns<T>.new(size, ring.size, @row_count - size)
+  rows = List.filled(@row_count, u32(0))
+  Half { first_row: half.start - part.start, size, ring, kept, added, patterns, rows }
+}
+
+// Gives each half the costs from its own ring, for each of the whole's rows.
+fn Outlook.fill_halves<T: Cost>(
+  self,
+  edit halves: [Half<T>],
+  part: Atlas<T>,
+  seam: [u32],
+  nodes: [Node],
+) {
   inside = part.costs_from(seam)
   exits = exit_costs(part, inside, @ring, nodes)
   var from_seam = Matrix<T>.new(chunk_size + 1, seam.size)
   var gathered =
     Matrix<T>.new(chunk_size, max(halves[0].ring.size, halves[1].ring.size) + block_size)
 
-  // Spans are copied in whole blocks, which may reach past the last row.
-  @costs.items.grow_by(block_size, T.no_route())
-  for side in 0..3 {
-    // The rows are those of the first half's nodes, then the second's, and then the patterns.
-    (first, last) = if halves.get(side) is some(half) {
-      (half.first_row, half.first_row + half.size)
-    } else {
-      (part.end - part.start, @row_count)
-    }
-
+  // A chunk has only the first half's nodes, only the second's, or only patterns.
+  (middle, size) = (halves[1].first_row, part.end - part.start)
+  for (first, last) in [(0, middle), (middle, size), (size, @row_count)] {
     for start in first..last by chunk_size {
       end = min(start + chunk_size, last)
+
+      // A route from the seam either stays in the part, or leaves by way of its ring.
       edit costs = from_seam.rows(0, end - start)
-      if side < 2 { costs.copy_from(inside.rows(start, end)) } else { costs.fill(T.no_route()) }
+      if start < size { costs.copy_from(inside.rows(start, end)) } else { costs.fill(T.no_route()) }
       offer_all(edit costs, exits.items, exits.stride, @costs.legs(start, 0))
 
-      for which, edit half in halves {
+      for edit half in halves {
         for span in half.kept {
           copy_lanes(edit gathered, @costs.legs(start, 0), span, end - start)
         }
 
         copy_lanes(edit gathered, from_seam.legs(0, 0), half.added, end - start)
-        if which == side {
-          for row in start..end {
-            half.rows[row] = u32(row - first)
-            edit own = half.patterns.costs.row(row - first)
-            own.copy_from(gathered.row(row - start)[..own.size])
-          }
-        } else {
-          half.patterns.add_all(gathered.items, gathered.stride, edit half.rows[start..end])
-        }
+        half.add_rows(start, end, gathered)
       }
     }
   }
+}
 
-  var outlooks = List<Outlook<T>>()
-  for half in take halves {
-    stretches = joined_up(@stretches.size, i => Stretch {
-      start: @stretches[i].start,
-      row: half.rows[@stretches[i].row],
-    })
-
-    outlooks.push(Outlook {
-      ring: half.ring,
-      row_count: half.patterns.row_count,
-      costs: half.patterns.costs,
-      stretches,
-    })
+// Takes the costs for the whole's rows from `start` up to `end`. They become patterns, unless
+// they're for the half's own nodes.
+inline fn Half.add_rows<T: Cost>(edit self, start: Size, end: Size, costs: Matrix<T>) {
+  if not (@first_row <= start < @first_row + @size) {
+    return @patterns.add_all(costs.items, costs.stride, edit @rows[start..end])
   }
 
-  outlooks
+  for row in start..end {
+    @rows[row] = u32(row - @first_row)
+    edit own = @patterns.costs.row(row - @first_row)
+    own.copy_from(costs.row(row - start)[..own.size])
+  }
+}
+
+// `whole` has the stretches of the outlook that was split.
+fn Half.into_outlook<T: Cost>(take self, whole: [Stretch]) -> Outlook<T> {
+  stretches =
+    joined_up(whole.size, i => Stretch { start: whole[i].start, row: @rows[whole[i].row] })
+  Outlook {
+    ring: take @ring,
+    row_count: @patterns.row_count,
+    costs: take @patterns.costs,
+    stretches,
+  }
 }
 
 // Copies a span of each of some rows. This may also overwrite up to a block of lanes after it.
