@@ -19,77 +19,116 @@ pub data LinkMoves { node: u32, lane: Size, choices: List<Choices> }
 // start.
 pub data BestMoves { walking: Matrix<MoveSet>, link_moves: List<LinkMoves> }
 
-pub simd fn best_moves<T: Cost>(view: Outlook<T>, part: Atlas<T>, nodes: [Node]) -> BestMoves {
-  size = part.end - part.start
-  inside = part.costs_from(List.filled_by(size, i => u32(part.start + i)))
-  exits = exit_costs(part, inside, view.ring, nodes)
-  first = first_moves(part, inside, exits, view.ring, nodes)
+// The cheapest ways from each of a part's `size` nodes that stay in it. They lead to each node
+// `inside` it and to each of its `exits`, and `first` has their first moves.
+data Ways<T> { size: Size, inside: Matrix<T>, exits: Matrix<T>, first: Matrix<u16> }
 
-  stride = size.round_up(lane_count)
-  var moves = Matrix { stride, items: List.filled(view.row_count * stride, any_move) }
+pub simd fn best_moves<T: Cost>(view: Outlook<T>, part: Atlas<T>, nodes: [Node]) -> BestMoves {
+  ways = Ways.of(part, view.ring, nodes)
+  stride = ways.size.round_up(lane_count)
+  var walking = Matrix { stride, items: List.filled(view.row_count * stride, any_move) }
   var link_moves = List<LinkMoves>()
   for lane, exit in view.ring {
-    if exit is :link_from(node) {
-      link_moves.push(LinkMoves { node, lane, choices: List.filled(view.row_count, any_choice) })
-    }
+    :link_from(node) = exit else continue
+    link_moves.push(LinkMoves { node, lane, choices: List.filled(view.row_count, any_choice) })
   }
 
-  var lowest = Matrix<T>.new(chunk_size, size)
+  var lowest = Matrix<T>.new(chunk_size, ways.size)
   for start in 0..view.row_count by chunk_size {
     end = min(start + chunk_size, view.row_count)
-    edit costs = lowest.rows(0, end - start)
-    costs.fill(T.no_route())
-    if start < size {
-      own = inside.rows(start, min(end, size))
-      costs[..own.size].copy_from(own)
-    }
-
-    offer_all(edit costs, exits.items, exits.stride, view.costs.legs(start, 0))
-
-    // A move is best if it begins a best way to an exit that's on a best route.
-    for row in start..end {
-      legs = view.costs.row(row)[..view.ring.size]
-      for lane in 0..size by block_size {
-        best = load_block(costs, (row - start) * exits.stride + lane)
-        var found = [u16(0); block_size]
-        if row < size {
-          direct = load_block(inside.items, row * inside.stride + lane)
-          direct_moves = load_block(first.items, row * inside.stride + lane)
-          for k in 0..block_size {
-            found[k] = if direct[k] == best[k] { direct_moves[k] } else { 0 }
-          }
-        }
-
-        var at = lane
-        exit_moves = first.rows(size, size + view.ring.size)
-        for leg in legs {
-          (via, via_moves) = (load_block(exits.items, at), load_block(exit_moves, at))
-          for k in 0..block_size {
-            found[k] |= if via[k].plus(leg) == best[k] { via_moves[k] } else { 0 }
-          }
-
-          at += exits.stride
-        }
-
-        var bytes = [u8(0); block_size]
-        for k in 0..block_size { bytes[k] = u8.wrap(found[k]) }
-        store_block(edit moves.items, row * stride + lane, bytes)
-      }
-    }
-
-    // A link's start gets its walking moves from there, and the link too wherever that's as cheap.
-    for edit link in link_moves {
-      own = link.node - part.start
-      for row in start..end {
-        if row == own { continue }
-        is_best = view.costs.at(row, link.lane) == costs[(row - start) * exits.stride + own]
-        link.choices[row] =
-          u16(replace(edit moves.at(row, own), any_move)) | (u16(Int(is_best)) << by_link)
-      }
-    }
+    ways.find_lowest(view, start, end, edit lowest)
+    ways.find_moves(view, start, end, lowest, edit walking)
+    for edit link in link_moves { link.choose(view, part, start, end, lowest, edit walking) }
   }
 
-  BestMoves { walking: moves, link_moves }
+  BestMoves { walking, link_moves }
+}
+
+fn Ways.of<T: Cost>(part: Atlas<T>, ring: [Exit], nodes: [Node]) -> Ways<T> {
+  size = part.end - part.start
+  inside = part.costs_from(List.filled_by(size, i => u32(part.start + i)))
+  exits = exit_costs(part, inside, ring, nodes)
+  first = first_moves(part, inside, exits, ring, nodes)
+  Ways { size, inside, exits, first }
+}
+
+// Finds the lowest cost from each node, for the outlook's rows from `start` up to `end`.
+inline fn Ways.find_lowest<T: Cost>(
+  self,
+  view: Outlook<T>,
+  start: Size,
+  end: Size,
+  edit lowest: Matrix<T>,
+) {
+  edit costs = lowest.rows(0, end - start)
+  costs.fill(T.no_route())
+  if start < @size {
+    own = @inside.rows(start, min(end, @size))
+    costs[..own.size].copy_from(own)
+  }
+
+  offer_all(edit costs, @exits.items, @exits.stride, view.costs.legs(start, 0))
+}
+
+// Finds the best walking moves for the same rows. A move is best if it begins a best way to an exit
+// that's on a best route, or to the destination itself.
+inline fn Ways.find_moves<T: Cost>(
+  self,
+  view: Outlook<T>,
+  start: Size,
+  end: Size,
+  lowest: Matrix<T>,
+  edit walking: Matrix<MoveSet>,
+) {
+  exit_moves = @first.rows(@size, @size + view.ring.size)
+  for row in start..end {
+    legs = view.costs.row(row)[..view.ring.size]
+    for lane in 0..@size by block_size {
+      best = load_block(lowest.items, (row - start) * lowest.stride + lane)
+      var found = [u16(0); block_size]
+      if row < @size {
+        direct = load_block(@inside.items, row * @inside.stride + lane)
+        direct_moves = load_block(@first.items, row * @inside.stride + lane)
+        for k in 0..block_size {
+          found[k] = if direct[k] == best[k] { direct_moves[k] } else { 0 }
+        }
+      }
+
+      var at = lane
+      for leg in legs {
+        (via, via_moves) = (load_block(@exits.items, at), load_block(exit_moves, at))
+        for k in 0..block_size {
+          found[k] |= if via[k].plus(leg) == best[k] { via_moves[k] } else { 0 }
+        }
+
+        at += @exits.stride
+      }
+
+      var bytes = [u8(0); block_size]
+      for k in 0..block_size { bytes[k] = u8.wrap(found[k]) }
+      store_block(edit walking.items, row * walking.stride + lane, bytes)
+    }
+  }
+}
+
+// Takes a link's start's moves out of `walking` for those rows, and adds the link wherever it's as
+// cheap.
+fn LinkMoves.choose<T: Cost>(
+  edit self,
+  view: Outlook<T>,
+  part: Atlas<T>,
+  start: Size,
+  end: Size,
+  lowest: Matrix<T>,
+  edit walking: Matrix<MoveSet>,
+) {
+  own = @node - part.start
+  for row in start..end {
+    if row == own { continue }
+    on_foot = replace(edit walking.at(row, own), any_move)
+    is_best = view.costs.at(row, @lane) == lowest.at(row - start, own)
+    @choices[row] = u16(on_foot) | (u16(Int(is_best)) << by_link)
+  }
 }
 
 // Returns the first moves of the routes whose costs are `inside`, and then those of `exits`.
