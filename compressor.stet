@@ -258,7 +258,8 @@ inline fn gather(
         == after_turns(turns, lane).row(common[lane].trailing_zeros())
   }
 
-  // Each lane also has a last run, which no turn ends.
+  // A turn's lane is a u8, so with 256 entries these arrays need no check of an index in the hot
+  // loops. Each size starts at 1, for the lane's last run, which no turn ends.
   var sizes = [1; 256]
   for i, turn in turns {
     invariant every lane in 0..size { sizes[lane] == 1 + after_turns(turns[..i], lane).runs.size }

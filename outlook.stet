@@ -31,12 +31,16 @@ pub const chunk_size = 64
 // Stands for the row of a destination that can't be reached.
 const no_row = u32.max_value()
 
+// A guess at how many destinations share each pattern of a job's part. It only says how much room
+// to reserve at first, since the set of patterns grows if it needs more.
+const ranks_per_pattern = 8
+
 // Works out the outlook of a part of the `home` region from scratch.
 pub fn Outlook.of<T: Cost>(part: Atlas<T>, home: Size, survey: Survey<T>) -> Outlook<T> {
   (regions, rank_count) = (survey.graph.regions, survey.graph.tiles.size)
   ring = ring_of(part, regions[home].nodes, survey.graph.jumps_from(home))
   size = part.end - part.start
-  var patterns = Patterns<T>.new(size, ring.size, rank_count / 8)
+  var patterns = Patterns<T>.new(size, ring.size, rank_count / ranks_per_pattern)
   var rows = List.filled(rank_count, no_row)
   for i, rank in regions[home].ranks[part.start..part.end] {
     rows[regions[home].first + rank] = u32(i)

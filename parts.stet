@@ -96,13 +96,18 @@ fn best_seam(sites: [Site], bounds: Bounds, axis: Size) -> Seam? {
   Seam { axis, first_line, positions: columns.map(column => first + column), crossings }
 }
 
-// Finds the cheapest way down a band of ones and zeros, which pays for each pair of ones that it
-// separates. Returns the column that it passes just after in each line but the first, and the
-// number of those pairs. Among equal ways, it prefers to pass just after column `middle`.
+// A seam pays in each line for how far it is from the middle, which keeps the halves even. One
+// crossing costs more than being as far off as it can for this many lines, so a seam goes well out
+// of its way to follow a wall. The exact number isn't important.
+const lines_per_crossing = 32
+
+// Finds the cheapest way down a band of ones and zeros, which pays a toll for each pair of ones
+// that it separates, and a little for straying from just after column `middle`. Returns the column
+// that it passes just after in each line but the first, and its cost in whole tolls.
 fn carve(band: [u8], width: Size, middle: Int) -> (List<Int>, Int) {
   (gaps, line_count) = (width - 1, band.size / width - 1)
   unit = 1 << gaps.bit_width()
-  toll = 32 * gaps * unit
+  toll = lines_per_crossing * gaps * unit
 
   // `ways` holds the cheapest way to each gap in the latest line, as its cost in `unit`s plus the
   // gap that it took in the line above. `came_from` keeps those gaps.

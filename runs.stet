@@ -1,9 +1,11 @@
-// A row holds the first moves from one tile to all the others in its region, as a list of runs.
-// Each run gives one move for all the destinations from its start up to the next run's start.
+// A row holds the first moves from one tile to all the others that it can reach, as a list of runs.
+// Each run gives one move for all the destinations from its start up to the next run's start. The
+// row of a link's start is packed another way, in link_rows.stet.
 
 import ./grid { Direction, max_tiles }
 
-// A destination's position in its region's order.
+// A destination's position in a row's order. That covers one region, or all of those that links
+// touch.
 pub type Rank = Int where 0 <= it < max_tiles
 
 // A run's start is in the high 29 bits, and its direction is in the low 3.

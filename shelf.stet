@@ -1,5 +1,5 @@
-// All of a table's rows, in whichever of two layouts is smaller. A step mostly waits for memory, so
-// that one is faster too.
+// The rows of a table or a batch, apart from those of links' starts, in whichever of two layouts is
+// smaller. A step mostly waits for memory, so that one is faster too.
 //
 // The plain layout has each run in 32 bits. The paged one has only its low 16, and divides each row
 // into pages by the rest. A search then starts from the page that has its destination.
