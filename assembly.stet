@@ -65,7 +65,7 @@ fn read_link_starts(
 
   var rows = List<List<LinkRun>>()
   for link in grid.links {
-    tile = grid.tile_at(link.start) else panic("a link starts on the map")
+    tile = grid.tile_of(link.start)
     var row = List.filled(run_count(tile), u32(0))
     read(tile, edit row)
     rank_count = network.rank_count(order, order.places[tile].region)

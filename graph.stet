@@ -56,7 +56,7 @@ pub fn Graph.of_network(grid: Grid, order: Order, network: Network) -> Graph {
 
   var jumps = parallel.map(grid.links, link => {
     spots = [link.start, link.end].map(cell => {
-      place = order.places[cell.y * grid.width + cell.x]
+      place = order.places[grid.tile_of(cell)]
       region = network.member(place.region) else panic("a link's regions are members")
       node = regions[region].ranks.find(place.rank) else panic("each rank has a node")
       Spot { region, node: u32(node) }
@@ -94,7 +94,7 @@ pub fn Region.of(grid: Grid, tiles: [u32], places: [Place], unit: Int = cost_uni
     var node = Node { neighbors: [u32(number); 8], costs: [u16(0); 8] }
     for i, direction in Direction.all {
       cost = grid.step_cost(cell, direction) else continue
-      tile = grid.tile_at(cell.moved(direction)) else panic("an allowed step stays on the map")
+      tile = grid.tile_of(cell.moved(direction))
       node.neighbors[i] = numbers[places[tile].rank]
       node.costs[i] = u16(cost / unit)
     }

@@ -213,6 +213,11 @@ pub fn Grid.tile_at(self, cell: Cell) -> Size? {
   if 0 <= cell.x < @width and 0 <= cell.y < @height { cell.y * @width + cell.x } else { none }
 }
 
+// The same, for a cell that's known to be on the map.
+internal inline fn Grid.tile_of(self, cell: Cell) -> Size {
+  @tile_at(cell) else panic("the cell is on the map")
+}
+
 // Returns the cell whose index in `costs` is `tile`.
 pub fn Grid.cell_at(self, tile: Size) -> Cell {
   require tile < @costs.size

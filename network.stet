@@ -117,7 +117,7 @@ pub fn Network.of(grid: Grid, order: Order) -> Network {
 fn region_of(grid: Grid, order: Order, cell: Cell) -> u32 {
   claim result == region_at(grid, order.places, cell)
 
-  order.places[grid.tile_at(cell) else panic("a link's ends are on the map")].region
+  order.places[grid.tile_of(cell)].region
 }
 
 // Whatever leads to `from` now also leads to all that `to` does.

@@ -18,7 +18,7 @@ pub fn Table.route(self, from: Cell, goal: Cell) -> Route? {
   var step = @next_step(from, goal)
   if step is :unreachable { return none }
 
-  goal_tile = goal.y * @grid.width + goal.x
+  goal_tile = @grid.tile_of(goal)
   rank = @seats[goal_tile].rank
   var cells = List<Cell>(), cost = 0, link_steps = List<Int>(), cell = from
   cells.reserve((goal.x - from.x).abs() + (goal.y - from.y).abs())
@@ -47,7 +47,7 @@ pub fn Table.route(self, from: Cell, goal: Cell) -> Route? {
       :move(heading) => {
         (dx, dy, length) = (heading.dx, heading.dy, heading.length)
         offset = dy * @grid.width + dx
-        var tile = cell.y * @grid.width + cell.x
+        var tile = @grid.tile_of(cell)
         while step == :move(heading) {
           invariant @has_walked([from] + cells, link_steps, from, cell, goal, cost)
           invariant @grid.tile_at(cell) == tile and @next_step(cell, goal) == step

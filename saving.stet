@@ -81,7 +81,7 @@ fn link_bytes(grid: Grid) -> List<u8> {
   if grid.links.is_empty() { return out }
   out.put_le32(u32(grid.links.size))
   for link in grid.links {
-    for cell in [link.start, link.end] { out.put_le32(u32(cell.y * grid.width + cell.x)) }
+    for cell in [link.start, link.end] { out.put_le32(u32(grid.tile_of(cell))) }
     out.put_le32(u32(link.cost))
   }
 
