@@ -268,7 +268,7 @@ These are about parts of the package:
 - Of a build's limit, only two details are proved. A job's or a region's share of the room is at most in
   proportion to its tiles, and the rounds only end early if the counts that they're given add up to more than
   the limit.
-- If a table passes bench/audit.stet for a goal, its moves lead there at the lowest cost from every cell
+- If a table passes checks/audit.stet for a goal, its moves lead there at the lowest cost from every cell
   that can reach it. Only tests run that audit.
 
 ## What's only tested

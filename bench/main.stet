@@ -2,7 +2,7 @@
 
 import firststep { Cell, Movement, Route, Table }
 import random
-import ./maps { Kind }
+import ../checks/maps { Kind }
 
 const monster_count = 10_000
 const tick_count = 200

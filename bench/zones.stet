@@ -5,7 +5,7 @@
 
 import firststep { Cell, Grid, Movement, Table }
 import random { Rng }
-import ./maps { Kind }
+import ../checks/maps { Kind }
 
 const player_count = 100
 const monster_count = 10_000
