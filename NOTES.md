@@ -25,6 +25,7 @@
 
 ## Other rules
 - A start or a goal that's in a wall or off the map is unreachable, even if the two are the same cell.
+- A character that's already on its goal gets a route and waypoints with no cells, at a cost of 0.
 - Where several moves are equally good, the table gives whichever makes its row shortest, so a route
   needn't be the straightest of the cheapest ones, or the one with the fewest links.
 - Asking for waypoints takes about as long as asking for the route.
@@ -33,7 +34,7 @@
   bits for its start.
 - A link is refused for the first of these faults that it has: its start is off the map or in a wall, its
   end is, it ends where it starts, its cost is out of range, or it starts where an earlier link does.
-- Links are checked in the order of their list, so a bad one among the first 1,000 is reported before
-  there being too many.
+- Links are checked in the order of their list, and a failure gives the first bad one, its index and its
+  fault. So a bad one among the first 1,000 is reported before there being too many.
 - A table without links is saved in format 1, and one with links in format 2. A table in any other
   format is refused, and has to be built again.
